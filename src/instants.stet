@@ -1,0 +1,30 @@
+// Times, as whole nanoseconds. A Moment only has microseconds, and a fast counter needs better.
+
+pub const second = 1_000_000_000
+
+// Nanoseconds since the start of 1970. The limit, in the year 2255, is about all that an Int holds.
+pub type Instant = Int where 0 <= it <= 9_000_000_000 * second
+
+// Reads seconds since 1970 with up to nine decimal places, as `date +%s.%N` prints them.
+pub fn parse(text: [u8]) -> Instant? {
+  (whole, fraction) = text.cut('.')
+  seconds = try whole.parse_digits(10)
+  nanos = try parse_fraction(fraction else "0".bytes)
+  Instant.of(try (try seconds.checked_mul(second)).checked_add(nanos))
+}
+
+fn parse_fraction(digits: [u8]) -> Int? {
+  if digits.size > 9 { return none }
+  (try digits.parse_digits(10)) * 10.pow(9 - digits.size)
+}
+
+pub fn format(at: Instant) -> Text { "{at / second}.{(at % second).zero_pad(9)}" }
+
+pub fn from_moment(moment: Moment) -> Instant? { Instant.of(try moment.micros().checked_mul(1000)) }
+
+pub fn to_moment(at: Instant) -> Moment { Moment.epoch() + (at / 1000) * 1us }
+
+// Panics if the system's clock is before 1970 or after 2255.
+pub fn now() -> Instant {
+  from_moment(Clock.now()) else panic("the system's clock is not set")
+}

@@ -1,0 +1,86 @@
+// Stretches of time, and sets of them, such as all the time that one counter has reported.
+import ./instants { Instant }
+
+// A span includes `from`, and stops just before `to`.
+pub data Span { from: Instant, to: Instant } where from < to
+
+pub fn Span.has(self, at: Int) -> Bool { @from <= at < @to }
+
+pub type Spans { pub readonly parts: List<Span> = [] }
+  // The parts are in order, and have gaps between them.
+  claim every i in 0..@parts.size, j in 0..i { @parts[j].to < @parts[i].from }
+
+pub spec fn Spans.covers(self, at: Int) -> Bool {
+  any part in @parts { part.from <= at < part.to }
+}
+
+pub fn Spans.new() -> Spans {
+  claim every at: Int { not result.covers(at) }
+
+  Spans {}
+}
+
+// Returns the first instant, from `start` on, that isn't in the set.
+pub fn Spans.first_gap(self, start: Instant) -> Instant {
+  claim result >= start and not @covers(result)
+  claim every at in start..result { @covers(at) }
+
+  index = @parts.partition_point(part => part.to <= start)
+  if @parts.get(index) is some(part) and part.from <= start { part.to } else { start }
+}
+
+pub fn Spans.has(self, at: Instant) -> Bool {
+  claim result == @covers(at)
+
+  @first_gap(at) > at
+}
+
+pub fn Spans.overlaps(self, span: Span) -> Bool {
+  index = @parts.partition_point(part => part.to <= span.from)
+  @parts.get(index) is some(part) and part.from < span.to
+}
+
+pub fn Spans.add(edit self, span: Span) {
+  claim every at: Int { @covers(at) == ((old self).covers(at) or span.has(at)) }
+
+  // The parts from `first` up to `end` overlap or touch the span, and become one with it.
+  first = @parts.partition_point(part => part.to < span.from)
+  end = @parts.partition_point(part => part.from <= span.to)
+  joined = if first == end {
+    span
+  } else {
+    Span { from: min(span.from, @parts[first].from), to: max(span.to, @parts[end - 1].to) }
+  }
+
+  @parts.remove_range(first, end)
+  @parts.insert(first, joined)
+}
+
+// Returns the time that's in both sets.
+pub fn Spans.intersection(self, other: Spans) -> Spans {
+  var both = Spans.new(), i = 0, j = 0
+  while i < @parts.size and j < other.parts.size {
+    (a, b) = (@parts[i], other.parts[j])
+    (from, to) = (max(a.from, b.from), min(a.to, b.to))
+    if from < to { both.add(Span { from, to }) }
+    if a.to <= b.to { i += 1 } else { j += 1 }
+  }
+
+  both
+}
+
+// Returns the time from `from` up to `to` that isn't in the set.
+pub fn Spans.gaps(self, from: Instant, to: Instant) -> Spans {
+  var gaps = Spans.new(), at = from
+  for part in @parts {
+    if part.from >= to { break }
+    if at < part.from { gaps.add(Span { from: at, to: part.from }) }
+    at = max(at, part.to)
+  }
+
+  if at < to { gaps.add(Span { from: at, to }) }
+  gaps
+}
+
+// Returns the total length, in nanoseconds.
+pub fn Spans.length(self) -> Int { @parts.sum(part => part.to - part.from) }
