@@ -1,0 +1,33 @@
+import system { FakeDisk, FakeLog }
+import ./spans { Span }
+
+with Fs, Disk, FileInfo, FileControl = FakeDisk.new(), Log = FakeLog.new()
+
+const setup = Setup { required: ["top", "bottom"], optional: [], window: 10, start: 0 }
+
+fn report(counter: Size, hits: List<Instant>) -> Report {
+  Report { counter, span: Span { from: 0, to: 100 }, hits }
+}
+
+test "a replay gives the same desk, with the same late hits" {
+  var journal = Journal.open("run", setup)
+  expect journal.commit(Round { reports: [report(0, [20, 70])], deadline: 50 }) == [:ok]
+  expect journal.commit(Round { reports: [report(1, [20, 70])], deadline: 0 }) == [:late]
+
+  desk = read_run("run")
+  expect desk.setup == setup and desk.judged_until == 100
+  expect desk.counters == journal.desk.counters and desk.counters[1].late_hits == 1
+  expect desk.coincidences() == journal.desk.coincidences() and desk.coincidences().size == 1
+}
+
+test "a round that can't be saved changes nothing" {
+  var journal = Journal.open("run", setup)
+  Fs.free_bytes = 0
+  hits = List.filled_by(100_000, i => Instant(i % 100))
+  expect journal.commit(Round { reports: [report(0, hits)], deadline: 50 }) fails _
+  expect journal.desk.judged_until == 0 and read_run("run").judged_until == 0
+}
+
+test "a folder with no run can't be read" {
+  expect read_run("run") fails error.Error { cause: :missing, .. }
+}
