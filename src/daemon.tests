@@ -1,0 +1,97 @@
+import server/scenarios { CommandResult, kill, power_loss, run_command, wait }
+import ./scenes { start_desk, talk, with_machine }
+
+with scenarios
+
+test "each line gets its answer, in order" {
+  with_machine(() => {
+    _ = start_desk()
+    expect talk("top @-60 @0 @-5\nleft @0 @1\ntop @-1 @1\ntop @0 @60\nbottom @-61 @0\r\n") == [
+      "ok",
+      "error: this run has no counter of that name",
+      "repeated",
+      "error: TO is further ahead of the desk's clock than the allowed delay",
+      "late",
+    ]
+  })
+}
+
+test "a report is late once the delay has run out, and not before" {
+  with_machine(() => {
+    _ = start_desk("top bottom --delay 5s")
+    wait(4s)
+    expect talk("top @-60 @0\n") == ["ok"]
+    wait(3s)
+    expect talk("bottom @-60 @0\nbottom @3 @4\n") == ["late", "ok"]
+  })
+}
+
+test "a line that was cut off isn't used" {
+  with_machine(() => {
+    _ = start_desk()
+    expect talk("top @-60 @0 @-5").is_empty()
+    expect talk("top @-60 @0 @-5 @-4\n") == ["ok"]
+  })
+}
+
+test "a line that's too long is refused, and the next is read" {
+  with_machine(() => {
+    _ = start_desk()
+    expect talk("x".repeat(1 << 20) + "\ntop @-60 @0\n")
+      == ["error: the line is longer than 1 MiB", "ok"]
+  })
+}
+
+test "an answered report outlasts a kill or a power cut" {
+  with_machine(() => {
+    _ = start_desk()
+    expect talk("top @-60 @0\n") == ["ok"]
+    if each(true, false) { kill() } else { power_loss() }
+    _ = start_desk()
+    expect talk("top @-60 @0\n") == ["repeated"]
+  })
+}
+
+test "a run has one daemon, and keeps its setup" {
+  with_machine(() => {
+    desk = start_desk("top bottom --optional side")
+    expect run_command("serve run top bottom --optional side")
+      == CommandResult { exit_code: 1, stderr: "desk: another desk is serving run\n" }
+
+    desk.signal(:term)
+    expect desk.wait_for_exit(1s) == 0
+    expect run_command("serve run top bottom") == CommandResult {
+      exit_code: 1,
+      stderr: "desk: that run has another setup. Use a new folder, or: "
+        + "top bottom --optional side --window 1ms --since 2027-03-01T08:59:00.000Z\n",
+    }
+  })
+}
+
+test "a setup that makes no sense is refused" {
+  arguments = each("a", "a a", "a b --optional a", "a b/c", "a b --window 0s", "a b --delay 0s")
+  with_machine(() => { expect run_command("serve run {arguments}").exit_code == 2 })
+}
+
+test "a coincidence is listed when the slowest counter has reported past it" {
+  with_machine(() => {
+    desk = start_desk("top bottom --optional side")
+    _ = talk("bottom @-60 @0 @-5.0003\ntop @-60 @0 @-5 @-3\nside @-60 @-5\n")
+    wait(5s)
+    expect desk.stdout() == ""
+    _ = talk("side @-5 @0 @-5.001\n")
+    expect desk.stdout() == "#1  2027-03-01 08:59:55.000000  top+bottom+side  spread 1 ms\n"
+  })
+}
+
+test "a stalled counter holds up the rest only for the delay" {
+  with_machine(() => {
+    desk = start_desk("top bottom --optional side --delay 5s")
+    _ = talk("top @-60 @4 @-5\nbottom @-60 @4 @-5\n")
+    wait(7s)
+    expect desk.stdout() == "#1  2027-03-01 08:59:55.000000  top+bottom  spread 0\n"
+    expect desk.stderr().ends_with("run/socket\n\"side\" is silent\n")
+    _ = talk("side @0 @4\n")
+    expect desk.stderr().ends_with("\"side\" is silent\n\"side\" is reporting\n")
+  })
+}

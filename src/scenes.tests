@@ -1,0 +1,43 @@
+// Helpers for the tests that run the real main on a simulated machine.
+import net
+import streams
+import server/scenarios { HostProcess, becomes_true, main_host, start_command }
+import ./main
+
+// The simulated clock starts just after this, on 2027-03-01 at 09:00 UTC.
+pub const nine = 1_803_891_600
+
+pub fn with_machine(scene: fn()) { scenarios.run(main.main, autostart: false, scene) }
+
+// Starts a daemon in the folder "run", whose run began a minute before nine.
+pub fn start_desk(arguments: Str = "top bottom") -> HostProcess {
+  desk = start_command("serve run {arguments} --since 2027-03-01T08:59:00Z")
+  expect becomes_true(5s, () => desk.stderr().contains("listening at"))
+  desk
+}
+
+// Replaces each @ and the whole seconds after it with that time after nine.
+pub fn with_times(text: Str) -> Text {
+  parts = text.split('@').list()
+  var whole = copy parts[0]
+  for part in parts[1..] {
+    end = part.bytes.find_where(b => not b.is_digit() and b != '-') else part.size
+    whole.add("{nine + (part[..end].to_int() else panic("a number follows @"))}{part[end..]}")
+  }
+
+  whole
+}
+
+// Sends text to the socket, as a reader of one's own would, and returns all the answers.
+pub fn talk(text: Str) -> List<Text> {
+  main_host().run_function(() => exchange(with_times(text)) catch e { ["failed: {e}"] })
+}
+
+fn exchange(text: Str) -> List<Text> {
+  connection = net.connect_at("run/socket")
+  connection.add(text)
+  Net.shutdown(connection)
+  var answers = List<Text>(), lines = streams.LineReader.new(1000)
+  while connection.next_line(edit lines) { answers.push(lines.line().utf8_lossy()) }
+  answers
+}
