@@ -5,3 +5,4 @@ limits src/main.stet
   may listen on $1
   may edit $1
   may read /etc/localtime, /usr/share/zoneinfo
+  may connect to $1

@@ -9,11 +9,14 @@ import zone
 import ./daemon
 import ./instants
 import ./journal { Journal }
+import ./sender
 import ./setups { Name, Setup }
 
 // Finds the moments when several particle counters fired at once.
 type Command =
   | serve(run: cli.File, counters: Required, Serve)  // collect reports, and judge them
+  // pass a counter's hits from standard input to the desk
+  | send(run: cli.File, counter: Name, Send)
 
 Command is cli.Cli
 
@@ -31,6 +34,15 @@ Serve is cli.Cli {
   window as "--window DURATION"
   delay as "--delay DURATION"
   since as "--since TIME"
+}
+
+data Send {
+  max_gap: Wait = 10s,   // count the time between two lines as silent if it's longer than this
+  retry_for: Wait = 5m,  // how long to keep trying if the desk isn't there
+}
+
+Send is cli.Cli {
+  max_gap as "--max-gap DURATION", retry_for as "--retry-for DURATION"
 }
 
 type Window = NanoDuration where it.ns > 0, "has to be above zero"
@@ -66,21 +78,24 @@ fn arguments_for(setup: Setup) -> Text {
   "{text} --window {NanoDuration { ns: setup.window }} --since {instants.to_moment(setup.start)}"
 }
 
-fn run_command() {
+fn run_command() -> u8 {
   match cli.read<Command>("desk") {
     :serve(run, counters, options) => serve(run.path(), counters, options)
+    :send(run, counter, options) => {
+      if not sender.send(run.path(), counter, options.max_gap, options.retry_for) { return 1 }
+    }
   }
+
+  0
 }
 
 fn main() -> u8 {
   run_command() catch failure {
-    return match failure {
+    match failure {
       cli.Error(e) => cli.report(e)
       error.Error(e) => io.report(1, "desk: {e.detail()}")
       zone.UnknownZone(e) => io.report(1, "desk: {system.unquoted_line(e.text())}")
       io.Error(e) => io.report(1, "desk: {e}")
     }
   }
-
-  0
 }

@@ -1,0 +1,122 @@
+// Passes a counter's lines from standard input on to the desk. It holds each report until the desk
+// has answered it, so a restart of the desk loses nothing.
+import error
+import io
+import net
+import streams { LineReader }
+import system
+import tasks
+import ./protocol { Refusal }
+import ./setups { Name }
+import ./stream { Stream }
+
+const retry_interval = 200ms
+
+type Link { connection: net.Conn, answers: LineReader }
+
+type Sender {
+  socket: Path,
+  retry_for: Duration,
+  link: Link? = none,
+  last_answer: Text = "ok",
+  is_all_used: Bool = true,
+}
+
+// Returns whether all of the input was used. It fails if it can't reach the desk for `retry_for`.
+pub fn send(folder: Path, counter: Name, max_gap: Duration, retry_for: Duration) -> Bool {
+  var sender = Sender { socket: protocol.socket_in(folder), retry_for }
+  var input = Stream.new(max_gap), lines = LineReader.new(protocol.max_line_bytes)
+  var has_ended = false
+  while not has_ended {
+    chunk = io.read_stdin_chunk()
+    has_ended = chunk is none
+    if not read_lines(edit input, edit lines, chunk else [], has_ended) {
+      sender.is_all_used = false
+    }
+
+    pieces = input.take_pieces()
+    reports = pieces.map(piece => protocol.format_report(counter, piece.span, piece.hits))
+    sender.deliver(Deque.of(reports))
+  }
+
+  sender.is_all_used
+}
+
+// Returns false if it had to skip a line.
+fn read_lines(
+  edit input: Stream,
+  edit lines: LineReader,
+  take chunk: List<u8>,
+  is_last: Bool,
+) -> Bool {
+  var is_all_read = true
+  loop {
+    {
+      has_line = lines.next_from_buffer(edit chunk, is_last) catch _ { fail input.lose_track() }
+      if not has_line { return is_all_read }
+
+      // A time that was cut off would still read as a time.
+      if not lines.line_with_ending().ends_with("\n") { fail input.lose_track() }
+      input.read_line(lines.line())
+    } catch bad {
+      Log.line("desk: skipped line {lines.number}: {bad.reason}")
+      is_all_read = false
+    }
+  }
+}
+
+fn Sender.deliver(edit self, take unanswered: Deque<Text>) {
+  var give_up_at: MonotonicTime? = none
+  while not unanswered.is_empty() {
+    @exchange(edit unanswered, is_resend: give_up_at is not none) catch e {
+      if e is UnknownCounter(_) { fail error.other("the desk has no counter of that name") }
+      limit = give_up_at else {
+        Log.line("desk: waiting for a desk at {@socket}")
+        Clock.monotonic() + @retry_for
+      }
+
+      give_up_at = limit
+      if Clock.monotonic() >= limit or tasks.sleep(retry_interval) is not :woke {
+        fail error.other("gave up on reaching the desk: {e}")
+      }
+    }
+  }
+}
+
+data UnknownCounter {}
+
+// Sends the reports, and removes each as it's answered. A failure drops the connection.
+fn Sender.exchange(edit self, edit unanswered: Deque<Text>, is_resend: Bool) {
+  var link = @link.take() else Link {
+    connection: net.connect_at(@socket),
+    answers: LineReader.new(protocol.max_line_bytes),
+  }
+
+  link.connection.add(unanswered.map(report => report).join(""))
+  while not unanswered.is_empty() {
+    if not link.connection.next_line(edit link.answers) { fail error.other("it hung up") }
+    answer = link.answers.line().utf8_lossy()
+    if answer.ends_with(Refusal.unknown_counter.reason) { fail UnknownCounter {} }
+
+    // The desk may have saved a report just before it stopped.
+    @note_answer(if is_resend and answer == "repeated" { "ok" } else { answer })
+    unanswered.pop_front()
+  }
+
+  @link = link
+}
+
+// Logs only changes, since a counter that lags has the same trouble with every report.
+fn Sender.note_answer(edit self, answer: Str) {
+  if answer != "ok" { @is_all_used = false }
+  if answer == @last_answer { return }
+
+  @last_answer = answer
+  match answer {
+    "ok" => Log.line("desk: reports are being used again")
+    "late" => Log.line("desk: reports are arriving after their time was judged")
+    "repeated" => Log.line("desk: that time was reported before. Has the counter two readers?")
+    else =>
+      Log.line("desk: a report was refused: {system.unquoted_line(answer.trim_prefix("error: "))}")
+  }
+}

@@ -1,0 +1,70 @@
+import server/scenarios { CommandResult, run_command, start_command, wait }
+import ./scenes { start_desk, with_machine, with_times }
+
+with scenarios
+
+fn run_send(arguments: Str, input: Str) -> CommandResult {
+  run_command("send run {arguments}", input: with_times(input))
+}
+
+const first_listed = "#1  2027-03-01 08:59:05.000000  top+bottom  spread 200 µs\n"
+
+test "two readers' lines make a coincidence" {
+  with_machine(() => {
+    desk = start_desk()
+    expect run_send("top", "alive @-60\n@-55\n@-53\nalive @-50\n") == CommandResult {}
+    expect run_send("bottom", "alive @-60\n@-55.0002\nalive @-50\n") == CommandResult {}
+    expect desk.stdout() == first_listed
+  })
+}
+
+test "a reader waits for the desk to start, and to come back" {
+  with_machine(() => {
+    top = start_command("send run top")
+    top.type_text(with_times("alive @-60\nalive @-58\n"))
+    wait(3s)
+    first = start_desk()
+    wait(1s)
+
+    // The desk is away for longer than the allowed delay, which isn't the reader's fault.
+    first.signal(:kill)
+    top.type_text(with_times("@-55\nalive @-50\n"))
+    top.close_input()
+    wait(40s)
+    second = start_desk()
+    expect top.wait_for_exit(5s) == 0
+    expect run_send("bottom", "alive @-60\n@-55.0002\nalive @-50\n") == CommandResult {}
+    expect second.stdout() == first_listed
+  })
+}
+
+test "skipped lines and unused reports are logged, and the exit code says so" {
+  with_machine(() => {
+    _ = start_desk()
+    expect run_send("top", "@-50\nnoise\n@-48\n@-49\n@500\n@-47\n@-46") == CommandResult {
+      exit_code: 1,
+      stderr: """
+        desk: skipped line 2: expected TIME or `alive TIME`, and the end of the line
+        desk: skipped line 4: the hit is earlier than the line before
+        desk: a report was refused: TO is further ahead of the desk's clock than the allowed delay
+        desk: reports are being used again
+        desk: skipped line 7: expected TIME or `alive TIME`, and the end of the line
+
+        """,
+    }
+
+    expect run_send("top", "@-50\n").stderr.contains("reported before")
+    expect run_send("top", "@-70\n").stderr.contains("after their time was judged")
+  })
+}
+
+test "a wrong name or a missing desk ends the reader" {
+  with_machine(() => {
+    missing = run_send("top --retry-for 5s", "@0\n")
+    expect missing.exit_code == 1 and missing.stderr.contains("gave up on reaching the desk")
+
+    _ = start_desk()
+    expect run_send("tpo", "@0\n")
+      == CommandResult { exit_code: 1, stderr: "desk: the desk has no counter of that name\n" }
+  })
+}
