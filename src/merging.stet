@@ -38,6 +38,7 @@ pub type Desk {
   // A moment is only judged once every counter has reported it, or its deadline has passed.
   claim every counter in @counters, at in @deadline..@judged_until { counter.heard.covers(at) }
   claim @deadline <= @judged_until
+  claim @counters.size == @setup.required.size + @setup.optional.size
 
 pub fn Desk.new(setup: Setup) -> Desk {
   Desk {

@@ -58,6 +58,8 @@ pub fn Spans.add(edit self, span: Span) {
 
 // Returns the time that's in both sets.
 pub fn Spans.intersection(self, other: Spans) -> Spans {
+  claim every at: Int { result.covers(at) == (@covers(at) and other.covers(at)) }
+
   var both = Spans.new(), i = 0, j = 0
   while i < @parts.size and j < other.parts.size {
     (a, b) = (@parts[i], other.parts[j])
@@ -71,14 +73,21 @@ pub fn Spans.intersection(self, other: Spans) -> Spans {
 
 // Returns the time from `from` up to `to` that isn't in the set.
 pub fn Spans.gaps(self, from: Instant, to: Instant) -> Spans {
-  var gaps = Spans.new(), at = from
-  for part in @parts {
+  claim every at: Int { result.covers(at) == (from <= at < to and not @covers(at)) }
+
+  var gaps = Spans.new(), done = from
+  for index, part in @parts {
+    invariant done >= from and every earlier in 0..index { @parts[earlier].to <= done }
+    invariant every at: Int {
+      gaps.covers(at) == (from <= at < min(done, to) and not @covers(at))
+    }
+
     if part.from >= to { break }
-    if at < part.from { gaps.add(Span { from: at, to: part.from }) }
-    at = max(at, part.to)
+    if done < part.from { gaps.add(Span { from: done, to: part.from }) }
+    done = max(done, part.to)
   }
 
-  if at < to { gaps.add(Span { from: at, to }) }
+  if done < to { gaps.add(Span { from: done, to }) }
   gaps
 }
 
