@@ -4,5 +4,5 @@ stet 55 sha384:26ddffcae810c9e652173bd82c143449b901fbec22662ef3d37be99e9c436ea6b
 limits src/main.stet
   may listen on $1
   may edit $1
-  may read /etc/localtime, /usr/share/zoneinfo
+  may read $--photos, /etc/localtime, /usr/share/zoneinfo
   may connect to $1

@@ -9,6 +9,8 @@ import zone
 import ./daemon
 import ./instants
 import ./journal { Journal }
+import ./photos
+import ./report { Gallery }
 import ./sender
 import ./setups { Name, Setup }
 
@@ -17,6 +19,7 @@ type Command =
   | serve(run: cli.File, counters: Required, Serve)  // collect reports, and judge them
   // pass a counter's hits from standard input to the desk
   | send(run: cli.File, counter: Name, Send)
+  | report(run: cli.File, Report)  // list the coincidences, rates and photographs
 
 Command is cli.Cli
 
@@ -43,6 +46,20 @@ data Send {
 
 Send is cli.Cli {
   max_gap as "--max-gap DURATION", retry_for as "--retry-for DURATION"
+}
+
+data Report {
+  photos: cli.File?,  // the folder that has the photographs
+  // how far the photographs' times are ahead of the counters'
+  camera_ahead: NanoDuration = NanoDuration { ns: 0 },
+  track_life: Wait = 2s,  // how long a track can be seen in the chamber
+  best: Size = 10,        // how many of the best photographs to list
+}
+
+Report is cli.Cli {
+  photos as "--photos FOLDER"
+  camera_ahead as "--camera-ahead DURATION"
+  track_life as "--track-life DURATION"
 }
 
 type Window = NanoDuration where it.ns > 0, "has to be above zero"
@@ -78,9 +95,25 @@ fn arguments_for(setup: Setup) -> Text {
   "{text} --window {NanoDuration { ns: setup.window }} --since {instants.to_moment(setup.start)}"
 }
 
+fn print_report(folder: Path, options: Report) {
+  desk = journal.read_run(folder) catch error.Error { cause: :missing, .. } {
+    fail error.other("there's no run in {folder}")
+  }
+
+  var gallery: Gallery? = none
+  if options.photos is some(named) {
+    album = photos.read_album(named.path(), options.camera_ahead.duration())
+    gallery = Gallery { album, track_life: options.track_life, best_count: options.best }
+  }
+
+  text = report.text(desk, gallery, zone.local(system.time_zone()))
+  io.with_stdout(add => add(text))
+}
+
 fn run_command() -> u8 {
   match cli.read<Command>("desk") {
     :serve(run, counters, options) => serve(run.path(), counters, options)
+    :report(run, options) => print_report(run.path(), options)
     :send(run, counter, options) => {
       if not sender.send(run.path(), counter, options.max_gap, options.retry_for) { return 1 }
     }

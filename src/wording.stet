@@ -6,6 +6,10 @@ import ./setups { Setup }
 
 pub fn time(at: Instant, local: Zone) -> Text { local.format("%F %T", instants.to_moment(at)) }
 
+pub fn zoned_time(at: Instant, local: Zone) -> Text {
+  local.format("%F %T %Z", instants.to_moment(at))
+}
+
 pub fn exact_time(at: Instant, local: Zone) -> Text {
   local.format("%F %T.%f", instants.to_moment(at))
 }
@@ -21,6 +25,10 @@ pub fn length(nanos: Int) -> Text {
   if nanos >= 1_000_000 { return "{in_units(nanos, 1_000_000)} ms" }
   if nanos >= 1000 { return "{in_units(nanos, 1000)} µs" }
   if nanos == 0 { "0" } else { "{nanos} ns" }
+}
+
+pub fn duration(time: Duration) -> Text {
+  if time.micros().checked_mul(1000) is some(nanos) { length(nanos) } else { "centuries" }
 }
 
 fn in_units(nanos: Int, unit: Int) -> Text {

@@ -1,0 +1,137 @@
+// The text of the report on a run.
+import unicode
+import zone { Zone }
+import ./instants
+import ./merging { Desk }
+import ./photos { Album, Photo }
+import ./rates
+import ./wording
+
+pub data Gallery { album: Album, track_life: Duration, best_count: Size }
+
+pub fn text(desk: Desk, gallery: Gallery?, local: Zone) -> Text {
+  var sections: List<Text> = [summary(desk, local), counter_table(desk, local)]
+  if gallery is some(given) { sections.push(best_photos(desk, given)) }
+  if not rates.silent_time(desk).parts.is_empty() { sections.push(silences(desk, local)) }
+  if not desk.coincidences().is_empty() { sections.push(coincidence_table(desk, gallery, local)) }
+  sections.join("\n")
+}
+
+fn summary(desk: Desk, local: Zone) -> Text {
+  (live, found) = (rates.live_time(desk), desk.coincidences().size)
+  var count = "{found}", by_chance = "unknown, with no live time"
+  if rates.per_second(found, live) is some(rate) {
+    count.add(", or {figure(rate * 60.0)} a minute")
+  }
+
+  if rates.chance(desk) is some(chance) {
+    by_chance = figure(chance.matches)
+    if chance.is_overestimate {
+      by_chance.add(" or fewer, since the window is too wide for these rates")
+    }
+  }
+
+  rows: List<List<Text>> = [
+    ["Began", wording.zoned_time(desk.setup.start, local)],
+    ["Judged until", wording.zoned_time(desk.judged_until, local)],
+    ["Live time", wording.length(live.length())],
+    ["Silent time", "{wording.length(rates.silent_time(desk).length())}, left out of the rates"],
+    ["Window", wording.length(desk.setup.window)],
+    ["Coincidences", count],
+    ["Expected by chance", by_chance],
+  ]
+  unicode.format_table(rows, [])
+}
+
+fn counter_table(desk: Desk, local: Zone) -> Text {
+  var rows: List<List<Text>> = [
+    ["Counter", "Hits", "Per second", "Set aside", "Late", "Silent for", "Reported until"],
+  ]
+  for number, name in desk.setup.names() {
+    counter = desk.counters[number]
+    rows.push([
+      if number < desk.setup.required.size { name } else { "{name} (optional)" },
+      "{counter.live_hits}",
+      rates.hit_rate(desk, number).map(rate => figure(rate)) else "-",
+      "{counter.idle_hits}",
+      "{counter.late_hits}",
+      wording.length(counter.heard.gaps(desk.setup.start, desk.judged_until).length()),
+      counter.reported.parts.last().map(span => wording.time(span.to, local)) else "never",
+    ])
+  }
+
+  unicode.format_table(rows, [:left, :right, :right, :right, :right, :right])
+}
+
+fn best_photos(desk: Desk, gallery: Gallery) -> Text {
+  if gallery.album.photos.is_empty() { return "That folder has no photographs.\n" }
+  picks = gallery.album.best(desk.coincidences(), gallery.track_life)
+  if picks.is_empty() {
+    return "No photograph was taken within {wording.duration(gallery.track_life)} after a coincidence.\n"
+  }
+
+  var rows: List<List<Text>> = [["Best photographs", "Taken", "Counters"]]
+  for pick in picks.first_items(gallery.best_count) {
+    rows.push([
+      pick.photo.name,
+      "{wording.duration(pick.age)} after #{pick.index + 1}",
+      wording.counters_in(desk.coincidences()[pick.index], desk.setup),
+    ])
+  }
+
+  unicode.format_table(rows, [])
+}
+
+fn silences(desk: Desk, local: Zone) -> Text {
+  var rows: List<List<Text>> = [["Silent from", "For", "Missing"]]
+  for span in rates.silent_time(desk).parts {
+    var missing = List<Text>()
+    for number, name in desk.setup.required {
+      if desk.counters[number].heard.first_gap(span.from) < span.to { missing.push(name) }
+    }
+
+    rows.push([
+      wording.time(span.from, local),
+      wording.length(span.to - span.from),
+      missing.join(", "),
+    ])
+  }
+
+  unicode.format_table(rows, [])
+}
+
+fn coincidence_table(desk: Desk, gallery: Gallery?, local: Zone) -> Text {
+  var rows: List<List<Text>> = [["#", "Coincidence at", "Counters", "Spread"]]
+  for index, found in desk.coincidences() {
+    var row: List<Text> = [
+      "{index + 1}",
+      wording.exact_time(found.at(), local),
+      wording.counters_in(found, desk.setup),
+      wording.length(found.spread()),
+    ]
+    at = instants.to_moment(found.at())
+    if gallery?.album.nearest(at) is some(photo) { row.push(photo_beside(photo, at)) }
+    rows.push(row)
+  }
+
+  if gallery is some(given) and not given.album.photos.is_empty() {
+    rows[0].push("Nearest photograph")
+  }
+
+  unicode.format_table(rows, [:right, :left, :left, :right])
+}
+
+fn photo_beside(photo: Photo, at: Moment) -> Text {
+  side = if photo.taken < at { "before" } else { "after" }
+  "{photo.name}, {wording.duration((photo.taken - at).abs())} {side}"
+}
+
+// Shows at least three significant digits, so that a tiny number doesn't look like zero.
+fn figure(value: F64) -> Text {
+  if value == 0.0 { return "0" }
+  magnitude = value.log10().floor().to_int() else panic("rates are finite")
+  if magnitude < -9 { "under 0.000000001" } else { value.to_fixed(max(2 - magnitude, 0)) }
+}
+
+expect [0.0, 0.000123, 1.5, 12345.6].map(value => figure(value))
+  == ["0", "0.000123", "1.50", "12346"]
