@@ -1,4 +1,4 @@
-// The command line. Each command works on one run, which is a folder with a journal and a socket.
+// The command line. A run is a folder with a journal and a socket.
 import cli
 import error
 import io
@@ -7,6 +7,7 @@ import system
 import time { NanoDuration }
 import zone
 import ./daemon
+import ./fake
 import ./instants
 import ./journal { Journal }
 import ./photos
@@ -17,9 +18,9 @@ import ./setups { Name, Setup }
 // Finds the moments when several particle counters fired at once.
 type Command =
   | serve(run: cli.File, counters: Required, Serve)  // collect reports, and judge them
-  // pass a counter's hits from standard input to the desk
-  | send(run: cli.File, counter: Name, Send)
-  | report(run: cli.File, Report)  // list the coincidences, rates and photographs
+  | send(run: cli.File, counter: Name, Send)         // send a counter's hits from standard input
+  | report(run: cli.File, Report)                    // list coincidences, rates and photographs
+  | fake(counter: Name, Fake)                        // print made-up hits, to pipe into send
 
 Command is cli.Cli
 
@@ -45,7 +46,8 @@ data Send {
 }
 
 Send is cli.Cli {
-  max_gap as "--max-gap DURATION", retry_for as "--retry-for DURATION"
+  max_gap as "--max-gap DURATION"
+  retry_for as "--retry-for DURATION"
 }
 
 data Report {
@@ -62,6 +64,24 @@ Report is cli.Cli {
   track_life as "--track-life DURATION"
 }
 
+data Fake {
+  rays: fake.PerSecond = 0.5,    // cosmic rays each second, which all fake counters see
+  noise: fake.PerSecond = 10.0,  // other hits each second
+  seed: Int = 1,                 // which sky the rays come from
+  lag: Duration = 0s,            // print each hit this long after it happens
+  stall: Stall = 0s,             // print nothing for this much of each minute
+  length: Wait?,                 // stop after this long
+}
+
+Fake is cli.Cli {
+  rays as "--rays RATE"
+  noise as "--noise RATE"
+  lag as "--lag DURATION"
+  stall as "--stall DURATION"
+  length as "--for DURATION"
+}
+
+type Stall = Duration where it <= 59s, "can be at most 59s"
 type Window = NanoDuration where it.ns > 0, "has to be above zero"
 type Wait = Duration where it > 0s, "has to be above zero"
 
@@ -114,6 +134,9 @@ fn run_command() -> u8 {
   match cli.read<Command>("desk") {
     :serve(run, counters, options) => serve(run.path(), counters, options)
     :report(run, options) => print_report(run.path(), options)
+    :fake(name, Fake { rays, noise, seed, lag, stall, length }) => {
+      fake.run(fake.Counter { name, seed, rays, noise }, lag, stall, length)
+    }
     :send(run, counter, options) => {
       if not sender.send(run.path(), counter, options.max_gap, options.retry_for) { return 1 }
     }

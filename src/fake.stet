@@ -1,0 +1,74 @@
+// A made-up counter, for trying the desk without hardware. Counters with the same seed see the same
+// cosmic rays, since those depend only on the seed and the time. Each has noise of its own.
+import random
+import tasks
+import ./instants { Instant, second }
+
+// A counter fires up to this many nanoseconds after a ray.
+const jitter = 100_000
+const print_interval = 200ms
+const stall_period = 1m
+
+pub type PerSecond = F64 where 0.0 <= it <= 1_000_000.0, "has to be from 0 to 1,000,000"
+
+pub data Counter { name: Text, seed: Int, rays: PerSecond, noise: PerSecond }
+
+// Returns the hits from `from` up to `to`, in order.
+pub fn Counter.hits(self, from: Instant, to: Instant) -> List<Instant> {
+  var hits = List<Instant>()
+  for whole_second in from / second..=to / second {
+    for offset in @offsets_in(whole_second) {
+      at = whole_second * second + offset
+      if from <= at < to { hits.push(at) }
+    }
+  }
+
+  hits.sorted()
+}
+
+fn Counter.offsets_in(self, whole_second: Int) -> List<Int> {
+  var own_seed = u64.wrap(@seed)
+  for byte in @name.bytes { own_seed = own_seed *% 257 +% u64(byte) }
+
+  var sky = random.stream(@seed, whole_second), own = random.stream(own_seed, whole_second)
+  var offsets = random_offsets(edit own, @noise)
+  for ray in random_offsets(edit sky, @rays) {
+    if ray < second - jitter { offsets.push(ray + own.below(jitter)) }
+  }
+
+  offsets
+}
+
+// Returns the nanoseconds into a second at which events come, if they come at random at this rate.
+fn random_offsets(edit rng: random.Rng, rate: PerSecond) -> List<Int> {
+  var offsets = List<Int>(), at = 0.0
+  while rate > 0.0 {
+    at -= (1.0 - rng.float()).ln() / rate
+    if at >= 1.0 { break }
+    offsets.push((at * F64(second)).to_int() else panic("it's under a second"))
+  }
+
+  offsets
+}
+
+// Prints each hit `lag` after it happens, for `length` of the counter's time. For the last `stall`
+// of each minute it prints nothing, and then it catches up.
+pub fn run(counter: Counter, lag: Duration, stall: Duration, length: Duration?) {
+  var done = instants.now()
+  began = instants.to_moment(done)
+  Console.print("alive {instants.format(done)}")
+
+  while tasks.sleep(print_interval) is :woke {
+    elapsed = Clock.now() - began
+    if elapsed - elapsed.round_down(stall_period) >= stall_period - stall { continue }
+
+    printable = min(elapsed - lag, length else elapsed)
+    if instants.from_moment(began + printable) is some(to) and to > done {
+      for at in counter.hits(done, to) { Console.print(instants.format(at)) }
+      Console.print("alive {instants.format(to)}")
+      done = to
+    }
+
+    if printable == length { return }
+  }
+}
