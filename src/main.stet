@@ -130,7 +130,7 @@ fn print_report(folder: Path, options: Report) {
   io.with_stdout(add => add(text))
 }
 
-fn run_command() -> u8 {
+fn dispatch() -> u8 {
   match cli.read<Command>("desk") {
     :serve(run, counters, options) => serve(run.path(), counters, options)
     :report(run, options) => print_report(run.path(), options)
@@ -146,7 +146,7 @@ fn run_command() -> u8 {
 }
 
 fn main() -> u8 {
-  run_command() catch failure {
+  dispatch() catch failure {
     match failure {
       cli.Error(e) => cli.report(e)
       error.Error(e) => io.report(1, "desk: {e.detail()}")
