@@ -70,9 +70,15 @@ fn Readers.collect(edit self, setup: Setup, latest: Moment) -> Inbox {
         edit lines = @lines.get(reader) else panic("each connection has its lines")
         inbox.read_lines(reader, edit lines, chunk, setup, latest)
       }
-      // A last line with no ending is dropped. It may have been cut off, and would then vouch for
-      // its span without all of the hits.
-      :read_closed(reader) => inbox.answers.push((reader, :hang_up))
+      :read_closed(reader) => {
+        // A last line with no ending may have been cut off, and would then vouch for its span
+        // without all of the hits.
+        edit lines = @lines.get(reader) else panic("each connection has its lines")
+        var nothing = List<u8>()
+        is_cut_off = lines.next_from_buffer(edit nothing, true) catch _ { true }
+        if is_cut_off { inbox.answers.push((reader, :refusal(:cut_off))) }
+        inbox.answers.push((reader, :hang_up))
+      }
       :closed(reader, _) => _ = @lines.swap_remove(reader)
       :writable(_) => {}
     }

@@ -29,7 +29,7 @@ test "a report is late once the delay has run out, and not before" {
 test "a line that was cut off isn't used" {
   with_machine(() => {
     _ = start_desk()
-    expect talk("top @-60 @0 @-5").is_empty()
+    expect talk("top @-60 @0 @-5") == ["error: the last line has no ending"]
     expect talk("top @-60 @0 @-5 @-4\n") == ["ok"]
   })
 }

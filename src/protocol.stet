@@ -10,6 +10,7 @@ pub const max_line_bytes = 1 << 20
 
 pub table Refusal | reason: Str {
   too_long        | "the line is longer than 1 MiB"
+  cut_off         | "the last line has no ending"
   incomplete      | "expected NAME FROM TO, and then the time of each hit"
   unknown_counter | "this run has no counter of that name"
   bad_time        | "a time is seconds since 1970, with up to nine decimal places"
