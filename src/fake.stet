@@ -40,15 +40,14 @@ fn Counter.offsets_in(self, whole_second: Int) -> List<Int> {
 }
 
 // Returns the nanoseconds into a second at which events come, if they come at random at this rate.
+// A lower rate gets the first few of the same events, as a smaller counter sees some of the rays.
 fn random_offsets(edit rng: random.Rng, rate: PerSecond) -> List<Int> {
-  var offsets = List<Int>(), at = 0.0
-  while rate > 0.0 {
-    at -= (1.0 - rng.float()).ln() / rate
-    if at >= 1.0 { break }
-    offsets.push((at * F64(second)).to_int() else panic("it's under a second"))
+  var offsets = List<Int>(), rate_used = 0.0
+  loop {
+    rate_used -= (1.0 - rng.float()).ln()
+    if rate_used >= rate { return offsets }
+    offsets.push(rng.below(second))
   }
-
-  offsets
 }
 
 // Prints each hit `lag` after it happens, for `length` of the counter's time. For the last `stall`

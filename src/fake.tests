@@ -11,8 +11,17 @@ test "counters share their rays, but not their noise" {
   for index, at in top { expect (at - bottom[index]).abs() < jitter }
 
   noise = hits_of("top", 0.0, 20.0)
-  expect 1850 < noise.size < 2150
   expect not Set.of(noise).has_any(Set.of(hits_of("bottom", 0.0, 20.0)))
+}
+
+test "the noise comes at its rate" {
+  hits = Counter { name: "top", seed: 1, rays: 0.0, noise: 20.0 }.hits(0, 10_000 * second)
+  expect 198_000 < hits.size < 202_000
+}
+
+test "a counter that sees fewer rays sees some of the same ones" {
+  (top, side) = (hits_of("top", 2.0, 0.0), hits_of("side", 0.5, 0.0))
+  expect 30 < side.size < 70 and side.all(at => top.any(other => (at - other).abs() < jitter))
 }
 
 test "the hits don't depend on when they're printed" (cut: u32) {

@@ -65,7 +65,7 @@ Report is cli.Cli {
 }
 
 data Fake {
-  rays: fake.PerSecond = 0.5,    // cosmic rays each second, which all fake counters see
+  rays: fake.PerSecond = 0.5,    // cosmic rays each second, which fake counters share
   noise: fake.PerSecond = 10.0,  // other hits each second
   seed: Int = 1,                 // which sky the rays come from
   lag: Duration = 0s,            // print each hit this long after it happens
