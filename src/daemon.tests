@@ -5,13 +5,13 @@ with scenarios
 
 test "each line gets its answer, in order" {
   with_machine(() => {
-    _ = start_desk()
-    expect talk("top @-60 @0 @-5\nleft @0 @1\ntop @-1 @1\ntop @0 @60\nbottom @-61 @0\r\n") == [
+    _ = start_desk("top bottom --optional side")
+    expect talk("top @-60 @0 @-5\nleft @0 @1\ntop @-1 @1\ntop @0 @60\nside @-70 @-60\r\n") == [
       "ok",
       "error: this run has no counter of that name",
       "repeated",
       "error: TO is further ahead of the desk's clock than the allowed delay",
-      "late",
+      "early",
     ]
   })
 }

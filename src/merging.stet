@@ -12,8 +12,9 @@ pub data Report { counter: Size, span: Span, hits: List<Instant> }
   where hits.all(at => span.has(at))
 
 // `late` means that some of the span had been judged without it, and `repeated` that some of it
-// had been reported before. Either way, the rest of it is used.
-pub type Receipt = ok | late | repeated
+// had been reported before. Either way, the rest of it is used. Time before the run began is no
+// part of it, and `early` means that the span has no other.
+pub type Receipt = ok | late | repeated | early
 
 pub data Counter {
   heard: Spans,     // The time that it reported before that time was judged.
@@ -37,7 +38,7 @@ pub type Desk {
 }
   // A moment is only judged once every counter has reported it, or its deadline has passed.
   claim every counter in @counters, at in @deadline..@judged_until { counter.heard.covers(at) }
-  claim @deadline <= @judged_until
+  claim @setup.start <= @deadline <= @judged_until
   claim @counters.size == @setup.required.size + @setup.optional.size
 
 pub fn Desk.new(setup: Setup) -> Desk {
@@ -57,7 +58,7 @@ pub fn Desk.receive(edit self, report: Report) -> Receipt {
 
   // A report that meets its deadline is never late, whatever has arrived before it.
   claim if report.span.from >= @deadline {
-    result is not :late and every at in report.span.from..report.span.to {
+    (result is :ok | :repeated) and every at in report.span.from..report.span.to {
       @counters[report.counter].heard.covers(at)
     }
   }
@@ -69,8 +70,9 @@ pub fn Desk.receive(edit self, report: Report) -> Receipt {
     @counters[number].heard.covers(at) == (old @counters)[number].heard.covers(at)
   }
 
+  if report.span.to <= @setup.start { return :early }
+  span = Span { from: max(report.span.from, @setup.start), to: report.span.to }
   edit counter = @counters[report.counter]
-  span = report.span
   receipt: Receipt = if counter.heard.first_gap(span.from) < min(span.to, @judged_until) {
     :late
   } else if counter.reported.overlaps(span) {
@@ -81,7 +83,7 @@ pub fn Desk.receive(edit self, report: Report) -> Receipt {
 
   // A counter can't fire twice at one instant, so a time that's given twice is one hit.
   for at in Set.of(report.hits) {
-    if counter.reported.has(at) { continue }
+    if at < span.from or counter.reported.has(at) { continue }
     if at < @judged_until {
       counter.late_hits += 1
     } else {

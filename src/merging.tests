@@ -58,6 +58,16 @@ test "a report that's sent again adds nothing, before it's judged or after" {
   expect desk.counters.all(each => each.live_hits == 1 and each.late_hits == 0)
 }
 
+test "a reader that began just before the run isn't late" {
+  var desk = Desk.new(Setup { required: ["top", "bottom"], optional: [], window: 10, start: 50 })
+  for counter in 0..2 {
+    expect desk.tell(counter, 0, 50, [20]) == :early
+    expect desk.tell(counter, 49, 100, [49, 70]) == :ok
+  }
+
+  expect desk.times() == [[70, 70]] and desk.counters.all(each => each.late_hits == 0)
+}
+
 // Cuts 200 ns of each counter's time into reports with crowded hits. About one in eight is left
 // out, as if the counter had been off.
 fn made_up_reports(edit rng: random.Rng) -> List<Report> {

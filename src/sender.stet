@@ -115,6 +115,7 @@ fn Sender.note_answer(edit self, answer: Str) {
   match answer {
     "ok" => Log.line("desk: reports are being used again")
     "late" => Log.line("desk: reports are arriving after their time was judged")
+    "early" => Log.line("desk: reports are from before the run began (see serve's --since)")
     "repeated" => Log.line("desk: that time was reported before. Has the counter two readers?")
     else =>
       Log.line("desk: a report was refused: {system.unquoted_line(answer.trim_prefix("error: "))}")

@@ -54,7 +54,9 @@ test "skipped lines and unused reports are logged, and the exit code says so" {
     }
 
     expect run_send("top", "@-50\n").stderr.contains("reported before")
-    expect run_send("top", "@-70\n").stderr.contains("after their time was judged")
+    expect run_send("top", "@-70\n").stderr.contains("before the run began")
+    wait(12s)
+    expect run_send("top", "@-30\n").stderr.contains("after their time was judged")
   })
 }
 
