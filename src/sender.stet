@@ -15,6 +15,7 @@ const retry_interval = 200ms
 type Link { connection: net.Conn, answers: LineReader }
 
 type Sender {
+  counter: Name,
   socket: Path,
   retry_for: Duration,
   link: Link? = none,
@@ -24,15 +25,13 @@ type Sender {
 
 // Returns whether all of the input was used. It fails if it can't reach the desk for `retry_for`.
 pub fn send(folder: Path, counter: Name, max_gap: Duration, retry_for: Duration) -> Bool {
-  var sender = Sender { socket: protocol.socket_in(folder), retry_for }
+  var sender = Sender { counter, socket: protocol.socket_in(folder), retry_for }
   var input = Stream.new(max_gap), lines = LineReader.new(protocol.max_line_bytes)
   var has_ended = false
   while not has_ended {
     chunk = io.read_stdin_chunk()
     has_ended = chunk is none
-    if not read_lines(edit input, edit lines, chunk else [], has_ended) {
-      sender.is_all_used = false
-    }
+    sender.read_lines(edit input, edit lines, chunk else [], has_ended)
 
     pieces = input.take_pieces()
     reports = pieces.map(piece => protocol.format_report(counter, piece.span, piece.hits))
@@ -42,25 +41,24 @@ pub fn send(folder: Path, counter: Name, max_gap: Duration, retry_for: Duration)
   sender.is_all_used
 }
 
-// Returns false if it had to skip a line.
-fn read_lines(
+fn Sender.read_lines(
+  edit self,
   edit input: Stream,
   edit lines: LineReader,
   take chunk: List<u8>,
   is_last: Bool,
-) -> Bool {
-  var is_all_read = true
+) {
   loop {
     {
       has_line = lines.next_from_buffer(edit chunk, is_last) catch _ { fail input.lose_track() }
-      if not has_line { return is_all_read }
+      if not has_line { return }
 
       // A time that was cut off would still read as a time.
       if not lines.line_with_ending().ends_with("\n") { fail input.lose_track() }
       input.read_line(lines.line())
     } catch bad {
-      Log.line("desk: skipped line {lines.number}: {bad.reason}")
-      is_all_read = false
+      @log("skipped line {lines.number}: {bad.reason}")
+      @is_all_used = false
     }
   }
 }
@@ -71,7 +69,7 @@ fn Sender.deliver(edit self, take unanswered: Deque<Text>) {
     @exchange(edit unanswered, is_resend: give_up_at is not none) catch e {
       if e is UnknownCounter(_) { fail error.other("the desk has no counter of that name") }
       limit = give_up_at else {
-        Log.line("desk: waiting for a desk at {@socket}")
+        @log("waiting for a desk at {@socket}")
         Clock.monotonic() + @retry_for
       }
 
@@ -113,11 +111,13 @@ fn Sender.note_answer(edit self, answer: Str) {
 
   @last_answer = answer
   match answer {
-    "ok" => Log.line("desk: reports are being used again")
-    "late" => Log.line("desk: reports are arriving after their time was judged")
-    "early" => Log.line("desk: reports are from before the run began (see serve's --since)")
-    "repeated" => Log.line("desk: that time was reported before. Has the counter two readers?")
-    else =>
-      Log.line("desk: a report was refused: {system.unquoted_line(answer.trim_prefix("error: "))}")
+    "ok" => @log("reports are being used again")
+    "late" => @log("reports are arriving after their time was judged")
+    "early" => @log("reports are from before the run began (see serve's --since)")
+    "repeated" => @log("that time was reported before. Has the counter two readers?")
+    else => @log("a report was refused: {system.unquoted_line(answer.trim_prefix("error: "))}")
   }
 }
+
+// Several readers often share a terminal, so each says which counter it's for.
+fn Sender.log(self, message: LogLine) { Log.line("{system.unquoted_line(@counter)}: {message}") }

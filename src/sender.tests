@@ -44,11 +44,11 @@ test "skipped lines and unused reports are logged, and the exit code says so" {
     expect run_send("top", "@-50\nnoise\n@-48\n@-49\n@500\n@-47\n@-46") == CommandResult {
       exit_code: 1,
       stderr: """
-        desk: skipped line 2: expected TIME or `alive TIME`, and the end of the line
-        desk: skipped line 4: the hit is earlier than the line before
-        desk: a report was refused: TO is further ahead of the desk's clock than the allowed delay
-        desk: reports are being used again
-        desk: skipped line 7: expected TIME or `alive TIME`, and the end of the line
+        top: skipped line 2: expected TIME or `alive TIME`, and the end of the line
+        top: skipped line 4: the hit is earlier than the line before
+        top: a report was refused: TO is further ahead of the desk's clock than the allowed delay
+        top: reports are being used again
+        top: skipped line 7: expected TIME or `alive TIME`, and the end of the line
 
         """,
     }
