@@ -14,3 +14,31 @@
 5. Time when a required counter was silent is in no rate, and is shown separately.
 6. A report that the desk has answered is never lost, and a listed coincidence never changes.
 7. No photograph is nearer to a coincidence than the one that's listed with it.
+
+## Other rules
+- The earliest unused hit opens a window, which includes its end, and each counter puts in its first
+  unused hit. If a required counter has none, only the opening hit is dropped.
+- The same time given twice for one counter is one hit.
+- If two reports of one counter overlap, the first to arrive stands for that time. So each counter
+  needs a single reader.
+- The delay only runs while the desk is listening. After a start, every counter gets a whole delay,
+  and a freeze of the desk uses up 0.2 s of it at most. Deadlines move on about once a second.
+- Time when the desk was off is silent, unless readers fill it in within that first delay.
+- What's still being waited for at a stop is judged by the next `serve`, and isn't in the report
+  until then.
+- A run's counters, window and start can't change. Its delay can.
+- A report is refused if it ends more than the delay ahead of the desk's clock, if its line is over
+  1 MiB, or if its line has no ending. The desk takes 256 connections at once.
+- If the clock is put back, nothing new is used until it has passed the judged time again. After a
+  large correction, begin a new run.
+- If the journal can't be written, `serve` exits with 1 and answers nothing that it hasn't saved.
+  A signal stops it with 0.
+- A `report` that runs while the daemon is writing may show a round that a power cut then loses.
+- A folder that `serve` creates is private to its user. Whoever can open the socket is trusted.
+- `send` vouches for the time between two lines, unless they're more than `--max-gap` apart or a
+  line between them can't be read. It skips a hit that's earlier than the line before.
+- `send` exits with 1 if any of its input wasn't used, or it couldn't reach the desk for
+  `--retry-for`.
+- Photographs are the folder's own regular files with a picture's extension, apart from hidden ones.
+  Of two that are equally near, the later is listed.
+- Times are shown in the machine's time zone.
