@@ -6,15 +6,17 @@ and how many matches chance alone would explain.
 
 ## Try it
 
-Build it, and run it for half a minute with three made-up counters, one of which lags:
+Build it, and run it for half a minute with three made-up counters, one of which lags, and empty
+files for photographs:
 
     stet release -o out/desk
 
     out/desk serve run top bottom --optional side --delay 5s &
     out/desk fake top --for 30s | out/desk send run top &
     out/desk fake side --for 30s --rays 0.2 | out/desk send run side &
-    out/desk fake bottom --for 30s --lag 2s | out/desk send run bottom
-    mkdir -p photos && touch photos/example.jpg
+    out/desk fake bottom --for 30s --lag 2s | out/desk send run bottom &
+    mkdir -p photos
+    for n in $(seq 11); do sleep 3; touch photos/$n.jpg; done
     out/desk report run --photos photos
     kill %1
 
