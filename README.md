@@ -64,7 +64,9 @@ Once a line is on the disk, it's answered:
 - **Set aside** counts hits while a required counter was silent. **Late** counts those that arrived
   after their time was judged. Neither is in a coincidence or a rate.
 - **Expected by chance** is for counters that fire independently, at steady rates. For two, it's
-  about 2 × window × one's rate × the other's × live time.
+  about 2 × window × one's rate × the other's × live time, less up to a tenth since no hit is used
+  twice. If a required counter fires more than once in 20 windows, it's only an upper limit, and is
+  marked "or fewer".
 - **Best photographs** were taken within `--track-life` after a coincidence. Those with more
   counters come first, and then those taken sooner. A photograph's time is its file's modification
   time, so copy with `cp -p`, and correct the camera's clock with `--camera-ahead`.

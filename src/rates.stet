@@ -3,8 +3,8 @@ import ./instants { second }
 import ./merging { Desk }
 import ./spans { Span, Spans }
 
-// Above this many hits in an average window, hits compete for partners, and the formula for chance
-// matches gives too many.
+// Above this many hits in an average window, so many hits compete for partners that there's only an
+// upper limit on chance matches.
 const crowded_hits_per_window = 0.05
 
 // Returns the judged time when every required counter was heard.
@@ -52,16 +52,25 @@ pub fn per_second(count: Int, time: Spans) -> F64? {
 pub data Chance { matches: F64, is_overestimate: Bool }
 
 // Returns how many coincidences to expect if the required counters fired at random, each at its
-// steady rate. Any of them can open the window, and each of the others then has to fire within it.
+// steady rate.
 pub fn chance(desk: Desk) -> Chance? {
   var per_window = List<F64>()
   for number in 0..desk.setup.required.size {
     per_window.push((try hit_rate(desk, number)) * in_seconds(desk.setup.window))
   }
 
+  is_crowded = per_window.any(hits => hits > crowded_hits_per_window)
+  each_window = if is_crowded { most_matches(per_window) } else { likely_matches(per_window) }
+  windows = F64(live_time(desk).length()) / F64(desk.setup.window)
+  Chance { matches: each_window * windows, is_overestimate: is_crowded }
+}
+
+// Any counter can open a window, and each of the others then has to fire within it. That's too many
+// matches, since it lets two windows that overlap share a hit.
+fn most_matches(per_window: [F64]) -> F64 {
   var matches = 0.0
-  for opener in 0..per_window.size {
-    var joined = F64(desk.counters[opener].live_hits)
+  for opener, openings in per_window {
+    var joined = openings
     for other, hits in per_window {
       if other != opener { joined *= -(-hits).expm1() }
     }
@@ -69,7 +78,21 @@ pub fn chance(desk: Desk) -> Chance? {
     matches += joined
   }
 
-  Chance { matches, is_overestimate: per_window.any(hits => hits > crowded_hits_per_window) }
+  matches
+}
+
+// The textbook's figure for n counters is n times the product of their hits per window. It counts
+// every way to pick a hit from each, but a burst with one hit to spare is still only one match. The
+// divisor takes those out, and is exact for two counters at the same rate.
+fn likely_matches(per_window: [F64]) -> F64 {
+  n = F64(per_window.size)
+  var textbook = n, total = 0.0
+  for hits in per_window {
+    textbook *= hits
+    total += hits
+  }
+
+  textbook / (1.0 + total * (n * n + n + 2.0) / (2.0 * n * n))
 }
 
 fn in_seconds(nanos: Int) -> F64 { F64(nanos) / F64(second) }

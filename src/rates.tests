@@ -68,3 +68,42 @@ test "with a crowded window, the figure is marked as too high" {
   expected = chance(desk) else panic("there's live time")
   expect expected.is_overestimate and expected.matches > F64(desk.coincidences().size)
 }
+
+// Each counter fires at random at its own rate, in hits a second, and reports once a minute.
+fn desk_after_noise(per_second: [Int], minutes: Int) -> Desk {
+  var desk = new_desk(List.filled_by(per_second.size, number => Name("c{number}")))
+  var rng = random.new(7)
+  for minute in 0..minutes {
+    span = Span { from: minute * 60 * second, to: (minute + 1) * 60 * second }
+    for counter, rate in per_second {
+      hits = List.filled_by(60 * rate, _ => Instant(rng.between(span.from, span.to - 1)))
+      _ = desk.receive(Report { counter, span, hits })
+    }
+
+    desk.judge(span.to)
+  }
+
+  desk
+}
+
+test "hours of noise give what chance explains, right up to where the figure is marked" {
+  set_time_limit(120s)
+  (per_second, hours): (List<Int>, Int) =
+    each(([45, 45], 1), ([49, 49], 6), ([49, 10], 6), ([49, 49, 49], 6))
+  desk = desk_after_noise(per_second, hours * 60)
+  expected = chance(desk) else panic("there's live time")
+  expect not expected.is_overestimate
+  expect (F64(desk.coincidences().size) - expected.matches).abs() < 3.0 * expected.matches.sqrt()
+}
+
+test "one counter that's just too busy gets the figure marked" {
+  per_second: List<Int> = each([51, 51], [51, 10], [10, 51], [10, 10, 51])
+  expect chance(desk_after_noise(per_second, 1)) is some(expected) and expected.is_overestimate
+}
+
+test "a marked figure is never too low" {
+  per_second: List<Int> = each([100, 100], [500, 50], [300, 300, 300], [1000, 200, 200, 200])
+  desk = desk_after_noise(per_second, 5)
+  expected = chance(desk) else panic("there's live time")
+  expect expected.is_overestimate and expected.matches > F64(desk.coincidences().size)
+}

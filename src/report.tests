@@ -43,7 +43,7 @@ test "a whole report" {
         Silent time         10 s, left out of the rates
         Window              1 ms
         Coincidences        2, or 2.31 a minute
-        Expected by chance  0.000462
+        Expected by chance  0.000461
 
         Counter          Hits  Per second  Set aside  Late  Silent for  Reported until
         top                 4      0.0769          1     0           0  2027-03-01 09:00:02
