@@ -2,8 +2,9 @@
 //
 // The earliest hit that's left opens a window, and each counter puts in its first hit in that
 // window. If all the required counters have one, those hits are a coincidence, and are used up.
-// Otherwise the opening hit is dropped.
+// Otherwise the opening hit is dropped. rule.stet states the same without the queues.
 import ./instants { Instant }
+import ./rule { Rule }
 
 // The time of each counter's hit, by the counter's number. It's none if the counter didn't fire.
 pub data Coincidence { hits: List<Instant?> }
@@ -39,8 +40,19 @@ type Lane { waiting: Deque<Instant> = Deque(), last_used: Int = -1 }
   claim every i in 0..@waiting.size { @last_used < @waiting[i] }
   claim every i in 0..@waiting.size, j in 0..i { @waiting[j] < @waiting[i] }
 
+spec fn Lane.holds(self, at: Int) -> Bool {
+  any i in 0..@waiting.size { @waiting[i] == at }
+}
+
+// Whether it has used nothing since it was `before`, apart from hits that it held then.
+spec fn Lane.follows(self, before: Lane) -> Bool {
+  @last_used == before.last_used or (@last_used > before.last_used and before.holds(@last_used))
+}
+
 fn Lane.push(edit self, at: Instant) {
   require at > (@waiting.last() else @last_used)
+  claim every other: Int { @holds(other) == ((old self).holds(other) or other == at) }
+  claim @last_used == old @last_used
 
   @waiting.push_back(at)
 }
@@ -48,6 +60,7 @@ fn Lane.push(edit self, at: Instant) {
 fn Lane.use_first(edit self) {
   require not @waiting.is_empty()
   claim @last_used == (old @waiting)[0] and @last_used > old @last_used
+  claim every at: Int { @holds(at) == ((old self).holds(at) and at != @last_used) }
 
   spec before = @waiting
   @last_used = @waiting[0]
@@ -57,7 +70,17 @@ fn Lane.use_first(edit self) {
 
 // Returns the first hit, if it's at most `window` after `opening`.
 fn Lane.first_within(self, opening: Instant, window: Int) -> Instant? {
+  proved require every at: Int {
+    if @holds(at) { at >= opening }
+  }
+
+  claim if result is some(first) { @holds(first) and opening <= first <= opening + window }
+  claim every at in opening..=opening + window {
+    if @holds(at) { result is some(first) and first <= at }
+  }
+
   at = try @waiting.first()
+  prove @holds(at)
   if 0 <= at - opening <= window { at } else { none }
 }
 
@@ -67,6 +90,10 @@ pub type Matcher {
   pub readonly window: Int,
   pub readonly found: List<Coincidence> = [],
   lanes: List<Lane>,
+  // Every hit that has been added, as a counter's number and a time.
+  pub readonly added: ProofOnly<SpecSet<(Int, Int)>> = proof_only(SpecSet<(Int, Int)>()),
+  // Each window that ends before this has been decided on.
+  pub readonly horizon: ProofOnly<Int> = proof_only(0),
 } where required <= lanes.size, window >= 0
   // No hit is in two coincidences.
   claim every i in 0..@found.size, j in 0..i { comes_before(@found[j].hits, @found[i].hits) }
@@ -74,6 +101,34 @@ pub type Matcher {
   // apart.
   claim every each in @found { is_genuine(each.hits, @required, @window) }
   claim every each in @found { is_used_up(each.hits, @lanes) }
+  // What's found is just what the rule gives, for each window that ends before the horizon.
+  claim times_of(@found)
+    == Rule { counters: @lanes.size, required: @required, window: @window }.matches(
+      @added,
+      @horizon - @window,
+    )
+  claim holds_the_rest(@lanes, @added, times_of(@found), @horizon - @window)
+  claim every counter in 0..@lanes.size {
+    @lanes[counter].last_used == -1 or @added.has((counter, @lanes[counter].last_used))
+  }
+
+pub spec fn Matcher.rule(self) -> Rule {
+  Rule { counters: @lanes.size, required: @required, window: @window }
+}
+
+pub spec fn times_of(found: [Coincidence]) -> [[Int?]] { found.map(each => each.hits) }
+
+// Whether the lanes hold just the unused hits from `from` on.
+spec fn holds_the_rest(
+  lanes: [Lane],
+  added: SpecSet<(Int, Int)>,
+  matches: [[Int?]],
+  from: Int,
+) -> Bool {
+  every counter in 0..lanes.size, at: Int {
+    lanes[counter].holds(at) == (at >= from and rule.is_unused(added, matches, counter, at))
+  }
+}
 
 spec fn is_used_up(hits: [Instant?], lanes: [Lane]) -> Bool {
   hits.size == lanes.size and every counter in 0..lanes.size {
@@ -83,15 +138,28 @@ spec fn is_used_up(hits: [Instant?], lanes: [Lane]) -> Bool {
 
 pub fn Matcher.new(required: Size, optional: Size, window: Int) -> Matcher {
   require window >= 0
+  claim result.rule() == Rule { counters: required + optional, required, window }
+  claim result.horizon == 0 and every counter: Int, at: Int { not result.added.has((counter, at)) }
 
   Matcher { required, window, lanes: List.filled(required + optional, Lane {}) }
 }
 
-// A counter's hits have to be added in order, each once.
+// A counter's hits have to be added in order, each once, and before their time is judged.
 pub fn Matcher.add(edit self, counter: Size, at: Instant) {
-  claim @found == old @found
+  proved require counter < @rule().counters and at >= @horizon
+  claim @added == (old @added).with_key((counter, at))
+  claim @found == old @found and @horizon == old @horizon and @rule() == (old self).rule()
 
+  spec before = @added
+  proof rule.matches_are_real(@rule(), before, @horizon - @window)
+  proof rule.later_hits_are_ignored(
+    @rule(),
+    before,
+    before.with_key((counter, at)),
+    @horizon - @window,
+  )
   @lanes[counter].push(at)
+  @added = proof_only(before.with_key((counter, at)))
 }
 
 // Decides on each hit whose whole window is before `horizon`. All the hits before `horizon` have
@@ -99,28 +167,109 @@ pub fn Matcher.add(edit self, counter: Size, at: Instant) {
 pub fn Matcher.judge_before(edit self, horizon: Instant) {
   // What has been found stays as it is.
   claim @found.starts_with(old @found)
+  claim @horizon == max(old @horizon, horizon)
+  claim identical(@added, old @added) and @rule() == (old self).rule()
 
-  while @earliest_hit() is some((counter, opening)) and horizon - opening > @window {
-    hits = @lanes.map(lane => lane.first_within(opening, @window))
-    if hits[..@required].all(hit => hit is not none) {
-      use_up(edit @lanes, hits)
-      @found.push(Coincidence { hits })
-    } else {
-      @lanes[counter].use_first()
-    }
+  while earliest_hit(@lanes) is some(opening) and horizon - opening > @window {
+    invariant old @horizon <= @horizon <= max(old @horizon, horizon)
+
+    @skip_to(proof_only(opening + @window))
+    @judge_window(opening)
   }
+
+  @skip_to(proof_only(max(@horizon, horizon)))
 }
 
-fn Matcher.earliest_hit(self) -> (Size, Instant)? {
-  counter = try @lanes.find_min_by(lane => lane.waiting.first() else Int.max_value())
-  (counter, try @lanes[counter].waiting.first())
+// Moves the horizon on, over time in which no window opens.
+fn Matcher.skip_to(edit self, horizon: ProofOnly<Int>) {
+  proved require horizon >= @horizon
+  proved require every lane in @lanes, at: Int {
+    if lane.holds(at) { at >= horizon - @window }
+  }
+
+  claim identical(self, Matcher { ..old self, horizon })
+
+  proof rule.nothing_opens(@rule(), @added, @horizon - @window, horizon - @window)
+  @horizon = horizon
+}
+
+// Decides on the window that the earliest hit opens.
+fn Matcher.judge_window(edit self, opening: Instant) {
+  proved require @horizon == opening + @window and @horizon < Int.max_value()
+  proved require any lane in @lanes { lane.holds(opening) }
+  claim @found.starts_with(old @found)
+  claim @horizon == old @horizon + 1
+  claim identical(@added, old @added) and @rule() == (old self).rule()
+
+  hits = @lanes.map(lane => lane.first_within(opening, @window))
+  prove every counter in 0..@lanes.size {
+    hits[counter]
+      == rule.first_unused(@added, times_of(@found), counter, opening, opening + @window)
+  }
+
+  prove hits == @rule().first_hits(@added, times_of(@found), opening)
+  if hits[..@required].all(hit => hit is not none) {
+    prove @rule().is_match(hits, opening)
+    use_up(edit @lanes, hits)
+    @found.push(Coincidence { hits })
+  } else {
+    prove not @rule().is_match(hits, opening)
+    drop_hits_at(edit @lanes, opening)
+  }
+
+  @horizon = proof_only(@horizon + 1)
+}
+
+fn earliest_hit(lanes: [Lane]) -> Instant? {
+  claim if result is some(first) {
+    any lane in lanes { lane.holds(first) }
+  }
+
+  claim every lane in lanes, at: Int {
+    if lane.holds(at) { result is some(first) and first <= at }
+  }
+
+  var earliest: Instant? = none
+  for lane in lanes {
+    if lane.waiting.first() is some(at) { earliest = min(at, earliest else at) }
+  }
+
+  earliest
+}
+
+fn drop_hits_at(edit lanes: [Lane], opening: Instant) {
+  proved require every lane in lanes, at: Int {
+    if lane.holds(at) { at >= opening }
+  }
+
+  claim every i in 0..lanes.size, at: Int {
+    lanes[i].holds(at) == ((old lanes)[i].holds(at) and at != opening)
+  }
+
+  claim every i in 0..lanes.size { lanes[i].follows((old lanes)[i]) }
+
+  for counter in 0..lanes.size {
+    invariant every i in counter..lanes.size { identical(lanes[i], (old lanes)[i]) }
+    invariant every i in 0..counter, at: Int {
+      lanes[i].holds(at) == ((old lanes)[i].holds(at) and at != opening)
+    }
+
+    invariant every i in 0..counter { lanes[i].follows((old lanes)[i]) }
+
+    prove if lanes[counter].waiting.first() is some(first) { lanes[counter].holds(first) }
+    if lanes[counter].waiting.first() == opening { lanes[counter].use_first() }
+  }
 }
 
 fn use_up(edit lanes: [Lane], hits: [Instant?]) {
   proved require hits.size == lanes.size
   proved require every i in 0..hits.size { hits[i] is none or hits[i] == lanes[i].waiting.first() }
   claim is_used_up(hits, lanes)
-  claim every i in 0..lanes.size { lanes[i].last_used >= (old lanes)[i].last_used }
+  claim every i in 0..lanes.size, at: Int {
+    lanes[i].holds(at) == ((old lanes)[i].holds(at) and hits[i] != at)
+  }
+
+  claim every i in 0..lanes.size { lanes[i].follows((old lanes)[i]) }
 
   for counter, hit in hits {
     if hit is not none { lanes[counter].use_first() }

@@ -5,6 +5,7 @@
 // one.
 import ./instants { Instant }
 import ./matching { Coincidence, Matcher }
+import ./rule { Rule }
 import ./setups { Setup }
 import ./spans { Span, Spans }
 
@@ -40,6 +41,17 @@ pub type Desk {
   claim every counter in @counters, at in @deadline..@judged_until { counter.heard.covers(at) }
   claim @setup.start <= @deadline <= @judged_until
   claim @counters.size == @setup.required.size + @setup.optional.size
+  claim @matcher.rule() == rule_for(@setup) and @matcher.horizon <= @judged_until
+  claim every hit in @unjudged.items() { hit.at >= @judged_until and hit.counter < @counters.size }
+  claim is_heap(@unjudged.items(), is_earlier)
+
+pub spec fn rule_for(setup: Setup) -> Rule {
+  Rule {
+    counters: setup.required.size + setup.optional.size,
+    required: setup.required.size,
+    window: setup.window,
+  }
+}
 
 pub fn Desk.new(setup: Setup) -> Desk {
   Desk {
