@@ -3,6 +3,7 @@
 // A report says that a counter was listening throughout a span, and lists all its hits in that
 // span. So it means the same whenever it arrives, and a quiet counter can be told from a silent
 // one.
+import ./backlog { Backlog, Hit }
 import ./instants { Instant }
 import ./matching { Coincidence, Matcher }
 import ./rule { Rule }
@@ -25,25 +26,56 @@ pub data Counter {
   late_hits: Size = 0,
 }
 
-type Hit { at: Instant, counter: Size }
+pub spec fn is_reported(reports: [Report], number: Int, at: Int) -> Bool {
+  any report in reports {
+    report.counter == number and report.span.from <= at < report.span.to
+  }
+}
 
-fn is_earlier(a: Hit, b: Hit) -> Bool { a.at < b.at }
+// Whether the counter fired at that moment, according to the first of the reports that covers it.
+pub spec fn has_fired(reports: [Report], number: Int, at: Int) -> Bool {
+  claim if result { is_reported(reports, number, at) }
+
+  last = reports.last() else return false
+  earlier = reports[..reports.size - 1]
+  if is_reported(earlier, number, at) { return has_fired(earlier, number, at) }
+  last.counter == number and any hit in last.hits { hit == at }
+}
 
 pub type Desk {
   pub readonly setup: Setup,
   pub readonly counters: List<Counter>,
   pub readonly deadline: Instant,      // The allowed delay has run out for all time before this.
   pub readonly judged_until: Instant,  // Nothing before this can change any more.
-  unjudged: Heap<Hit> = Heap(),
+  unjudged: Backlog,
   matcher: Matcher,
+  pub readonly received: ProofOnly<List<Report>> = proof_only([]),
 }
   // A moment is only judged once every counter has reported it, or its deadline has passed.
   claim every counter in @counters, at in @deadline..@judged_until { counter.heard.covers(at) }
   claim @setup.start <= @deadline <= @judged_until
   claim @counters.size == @setup.required.size + @setup.optional.size
   claim @matcher.rule() == rule_for(@setup) and @matcher.horizon <= @judged_until
-  claim every hit in @unjudged.items() { hit.at >= @judged_until and hit.counter < @counters.size }
-  claim is_heap(@unjudged.items(), is_earlier)
+  // A counter is only heard at moments that it reported, and at all of those that aren't judged.
+  claim every number in 0..@counters.size, at: Int {
+    @counters[number].reported.covers(at)
+      == (at >= @setup.start and is_reported(@received, number, at))
+  }
+  claim every counter in @counters, at: Int {
+    counter.heard.covers(at) == counter.reported.covers(at)
+      or (at < @judged_until and counter.reported.covers(at))
+  }
+  claim every number: Int, at: Int {
+    @unjudged.holds(number, at)
+      == (at >= @judged_until and is_heard_hit(@counters, @received, number, at))
+  }
+
+// Whether the counter reported a hit at that moment, before the moment was judged.
+pub spec fn is_heard_hit(counters: [Counter], reports: [Report], number: Int, at: Int) -> Bool {
+  0 <= number < counters.size
+    and counters[number].heard.covers(at)
+    and has_fired(reports, number, at)
+}
 
 pub spec fn rule_for(setup: Setup) -> Rule {
   Rule {
@@ -54,11 +86,14 @@ pub spec fn rule_for(setup: Setup) -> Rule {
 }
 
 pub fn Desk.new(setup: Setup) -> Desk {
+  claim result.setup == setup and result.deadline == setup.start and result.received.is_empty()
+
   Desk {
     setup,
     counters: List.filled(setup.names().size, Counter { heard: Spans(), reported: Spans() }),
     deadline: setup.start,
     judged_until: setup.start,
+    unjudged: Backlog.new(),
     matcher: Matcher.new(setup.required.size, setup.optional.size, setup.window),
   }
 }
@@ -82,6 +117,10 @@ pub fn Desk.receive(edit self, report: Report) -> Receipt {
     @counters[number].heard.covers(at) == (old @counters)[number].heard.covers(at)
   }
 
+  claim @received == old @received + [report] and @setup == old @setup
+
+  proof one_more_report(@received, report)
+  @received = proof_only(@received + [report])
   if report.span.to <= @setup.start { return :early }
   span = Span { from: max(report.span.from, @setup.start), to: report.span.to }
   edit counter = @counters[report.counter]
@@ -93,16 +132,13 @@ pub fn Desk.receive(edit self, report: Report) -> Receipt {
     :ok
   }
 
-  // A counter can't fire twice at one instant, so a time that's given twice is one hit.
-  for at in Set.of(report.hits) {
-    if at < span.from or counter.reported.has(at) { continue }
-    if at < @judged_until {
-      counter.late_hits += 1
-    } else {
-      @unjudged.push(Hit { at, counter: report.counter }, is_earlier)
-    }
-  }
-
+  counter.late_hits += queue_new_hits(
+    edit @unjudged,
+    report,
+    counter.reported,
+    span.from,
+    @judged_until,
+  )
   counter.reported.add(span)
   if span.to > @judged_until {
     counter.heard.add(Span { from: max(span.from, @judged_until), to: span.to })
@@ -111,17 +147,93 @@ pub fn Desk.receive(edit self, report: Report) -> Receipt {
   receipt
 }
 
+proof fn one_more_report(reports: [Report], report: Report) {
+  claim every number: Int, at: Int {
+    is_reported(reports + [report], number, at)
+      == (is_reported(reports, number, at) or (number == report.counter and report.span.has(at)))
+  }
+
+  claim every number: Int, at: Int {
+    has_fired(reports + [report], number, at)
+      == if is_reported(reports, number, at) {
+        has_fired(reports, number, at)
+      } else {
+        number == report.counter and any hit in report.hits { hit == at }
+      }
+  }
+}
+
+// Takes the report's hits from `from` on, apart from those in time that was `reported` before.
+// Returns how many of them were too late to queue.
+fn queue_new_hits(
+  edit unjudged: Backlog,
+  report: Report,
+  reported: Spans,
+  from: Instant,
+  judged_until: Instant,
+) -> Size {
+  proved require every at: Int {
+    if unjudged.holds(report.counter, at) { reported.covers(at) }
+  }
+
+  claim every number: Int, at: Int {
+    unjudged.holds(number, at)
+      == ((old unjudged).holds(number, at)
+        or (number == report.counter
+          and at >= max(from, judged_until)
+          and not reported.covers(at)
+          and any hit in report.hits { hit == at }))
+  }
+
+  claim result == 0
+    or any at in report.hits { from <= at < judged_until and not reported.covers(at) }
+
+  // A counter can't fire twice at one instant, so a time that's given twice is one hit.
+  hits = Set.of(report.hits)
+  var late = 0
+  for at in hits {
+    invariant every number: Int, other: Int {
+      unjudged.holds(number, other)
+        == ((old unjudged).holds(number, other)
+          or (number == report.counter
+            and other >= max(from, judged_until)
+            and not reported.covers(other)
+            and hits.has(other)
+            and not _rest.has(other)))
+    }
+
+    invariant late == 0
+      or any hit in report.hits { from <= hit < judged_until and not reported.covers(hit) }
+
+    if at < from or reported.has(at) { continue }
+    if at < judged_until { late += 1 } else { unjudged.push(Hit { at, counter: report.counter }) }
+  }
+
+  late
+}
+
 // Stops waiting for reports of the time before `deadline`, and judges as far as it then can.
 pub fn Desk.judge(edit self, deadline: Instant) {
   claim @deadline == max(old @deadline, deadline) and @judged_until >= old @judged_until
   claim @coincidences().starts_with((old self).coincidences())
+  claim identical(@received, old @received) and @setup == old @setup
+  claim has_same_time(@counters, old @counters)
 
   // It only stops at a moment that some counter has still to report.
   claim @counters.is_empty() or any counter in @counters { not counter.heard.covers(@judged_until) }
 
   until = settled_until(@counters, max(@judged_until, deadline))
-  while @unjudged.peek() is some(next) and next.at < until {
-    hit = @unjudged.pop(is_earlier) else panic("the heap has a hit")
+  while @unjudged.pop_before(until) is some(hit) {
+    invariant has_same_time(@counters, old @counters)
+    invariant every number: Int, at: Int {
+      @unjudged.holds(number, at) == (old @unjudged).holds(number, at)
+        or (at < until and (old @unjudged).holds(number, at))
+    }
+
+    invariant @matcher.rule() == (old @matcher).rule()
+      and @matcher.horizon == old @matcher.horizon
+      and @matcher.found == old @matcher.found
+
     if @counters[..@setup.required.size].all(counter => counter.heard.has(hit.at)) {
       @counters[hit.counter].live_hits += 1
       @matcher.add(hit.counter, hit.at)
@@ -132,6 +244,12 @@ pub fn Desk.judge(edit self, deadline: Instant) {
 
   @matcher.judge_before(until)
   (@deadline, @judged_until) = (max(@deadline, deadline), until)
+}
+
+pub spec fn has_same_time(a: [Counter], b: [Counter]) -> Bool {
+  a.size == b.size and every number in 0..a.size {
+    a[number].heard == b[number].heard and a[number].reported == b[number].reported
+  }
 }
 
 // Returns the first moment, from `start` on, that some counter hasn't reported.
