@@ -51,6 +51,7 @@ spec fn Lane.follows(self, before: Lane) -> Bool {
 
 fn Lane.push(edit self, at: Instant) {
   require at > (@waiting.last() else @last_used)
+  proved require at > (@waiting.last() else @last_used)
   claim every other: Int { @holds(other) == ((old self).holds(other) or other == at) }
   claim @last_used == old @last_used
 
@@ -147,7 +148,11 @@ pub fn Matcher.new(required: Size, optional: Size, window: Int) -> Matcher {
 // A counter's hits have to be added in order, each once, and before their time is judged.
 pub fn Matcher.add(edit self, counter: Size, at: Instant) {
   proved require counter < @rule().counters and at >= @horizon
-  claim @added == (old @added).with_key((counter, at))
+  proved require every other: Int {
+    if @added.has((counter, other)) { other < at }
+  }
+
+  claim identical(@added, (old @added).with_key((counter, at)))
   claim @found == old @found and @horizon == old @horizon and @rule() == (old self).rule()
 
   spec before = @added
@@ -158,6 +163,7 @@ pub fn Matcher.add(edit self, counter: Size, at: Instant) {
     before.with_key((counter, at)),
     @horizon - @window,
   )
+  prove if @lanes[counter].waiting.last() is some(last) { @lanes[counter].holds(last) }
   @lanes[counter].push(at)
   @added = proof_only(before.with_key((counter, at)))
 }

@@ -3,6 +3,8 @@
 // A report says that a counter was listening throughout a span, and lists all its hits in that
 // span. So it means the same whenever it arrives, and a quiet counter can be told from a silent
 // one.
+part proofs/merging
+
 import ./backlog { Backlog, Hit }
 import ./instants { Instant }
 import ./matching { Coincidence, Matcher }
@@ -50,12 +52,13 @@ pub type Desk {
   unjudged: Backlog,
   matcher: Matcher,
   pub readonly received: ProofOnly<List<Report>> = proof_only([]),
+  set_aside: ProofOnly<SpecSet<(Int, Int)>> = proof_only(SpecSet<(Int, Int)>()),
 }
   // A moment is only judged once every counter has reported it, or its deadline has passed.
   claim every counter in @counters, at in @deadline..@judged_until { counter.heard.covers(at) }
   claim @setup.start <= @deadline <= @judged_until
   claim @counters.size == @setup.required.size + @setup.optional.size
-  claim @matcher.rule() == rule_for(@setup) and @matcher.horizon <= @judged_until
+  claim @matcher.rule() == rule_for(@setup) and @matcher.horizon == @judged_until
   // A counter is only heard at moments that it reported, and at all of those that aren't judged.
   claim every number in 0..@counters.size, at: Int {
     @counters[number].reported.covers(at)
@@ -69,12 +72,42 @@ pub type Desk {
     @unjudged.holds(number, at)
       == (at >= @judged_until and is_heard_hit(@counters, @received, number, at))
   }
+  // Each judged hit was matched if it was in live time, and set aside if not, and is counted once.
+  claim every number: Int, at: Int {
+    @matcher.added.has((number, at))
+      == (at < @judged_until
+        and is_heard_hit(@counters, @received, number, at)
+        and is_live(@counters, @setup, at))
+  }
+  claim every number: Int, at: Int {
+    @set_aside.has((number, at))
+      == (at < @judged_until
+        and is_heard_hit(@counters, @received, number, at)
+        and not is_live(@counters, @setup, at))
+  }
+  claim every number in 0..@counters.size {
+    @counters[number].live_hits == hit_count(@matcher.added, number)
+      and @counters[number].idle_hits == hit_count(@set_aside, number)
+  }
+
+// Whether every required counter was heard at that moment.
+pub spec fn is_live(counters: [Counter], setup: Setup, at: Int) -> Bool {
+  every number in 0..setup.required.size {
+    number < counters.size and counters[number].heard.covers(at)
+  }
+}
 
 // Whether the counter reported a hit at that moment, before the moment was judged.
 pub spec fn is_heard_hit(counters: [Counter], reports: [Report], number: Int, at: Int) -> Bool {
   0 <= number < counters.size
     and counters[number].heard.covers(at)
     and has_fired(reports, number, at)
+}
+
+// Returns how many of the hits are that counter's.
+pub spec fn hit_count(hits: SpecSet<(Int, Int)>, number: Int) -> Int {
+  opaque
+  range_list(0, Int.max_value()).count(at => hits.has((number, at)))
 }
 
 pub spec fn rule_for(setup: Setup) -> Rule {
@@ -88,13 +121,17 @@ pub spec fn rule_for(setup: Setup) -> Rule {
 pub fn Desk.new(setup: Setup) -> Desk {
   claim result.setup == setup and result.deadline == setup.start and result.received.is_empty()
 
+  var matcher = Matcher.new(setup.required.size, setup.optional.size, setup.window)
+  matcher.judge_before(setup.start)  // Its horizon keeps in step with `judged_until`.
+  proof no_hits(matcher.added)
+  proof no_hits(SpecSet<(Int, Int)>())
   Desk {
     setup,
     counters: List.filled(setup.names().size, Counter { heard: Spans(), reported: Spans() }),
     deadline: setup.start,
     judged_until: setup.start,
     unjudged: Backlog.new(),
-    matcher: Matcher.new(setup.required.size, setup.optional.size, setup.window),
+    matcher,
   }
 }
 
@@ -145,22 +182,6 @@ pub fn Desk.receive(edit self, report: Report) -> Receipt {
   }
 
   receipt
-}
-
-proof fn one_more_report(reports: [Report], report: Report) {
-  claim every number: Int, at: Int {
-    is_reported(reports + [report], number, at)
-      == (is_reported(reports, number, at) or (number == report.counter and report.span.has(at)))
-  }
-
-  claim every number: Int, at: Int {
-    has_fired(reports + [report], number, at)
-      == if is_reported(reports, number, at) {
-        has_fired(reports, number, at)
-      } else {
-        number == report.counter and any hit in report.hits { hit == at }
-      }
-  }
 }
 
 // Takes the report's hits from `from` on, apart from those in time that was `reported` before.
@@ -233,12 +254,43 @@ pub fn Desk.judge(edit self, deadline: Instant) {
     invariant @matcher.rule() == (old @matcher).rule()
       and @matcher.horizon == old @matcher.horizon
       and @matcher.found == old @matcher.found
+    invariant every number: Int, at: Int {
+      @matcher.added.has((number, at))
+        == (is_heard_hit(old @counters, @received, number, at)
+          and not @unjudged.holds(number, at)
+          and is_live(old @counters, @setup, at))
+    }
+
+    invariant every number: Int, at: Int {
+      @set_aside.has((number, at))
+        == (is_heard_hit(old @counters, @received, number, at)
+          and not @unjudged.holds(number, at)
+          and not is_live(old @counters, @setup, at))
+    }
+
+    invariant every number: Int, at: Int, later: Int {
+      if @matcher.added.has((number, at)) and @unjudged.holds(number, later) { at < later }
+    }
+
+    invariant every number: Int, at: Int {
+      if is_heard_hit(old @counters, @received, number, at) and at >= until {
+        @unjudged.holds(number, at)
+      }
+    }
+
+    invariant every number in 0..@counters.size {
+      @counters[number].live_hits == hit_count(@matcher.added, number)
+        and @counters[number].idle_hits == hit_count(@set_aside, number)
+    }
 
     if @counters[..@setup.required.size].all(counter => counter.heard.has(hit.at)) {
+      proof one_more_hit(@matcher.added, hit.counter, hit.at)
       @counters[hit.counter].live_hits += 1
       @matcher.add(hit.counter, hit.at)
     } else {
+      proof one_more_hit(@set_aside, hit.counter, hit.at)
       @counters[hit.counter].idle_hits += 1
+      @set_aside = proof_only(@set_aside.with_key((hit.counter, hit.at)))
     }
   }
 
