@@ -9,6 +9,10 @@ import ./rule { Rule }
 // The time of each counter's hit, by the counter's number. It's none if the counter didn't fire.
 pub data Coincidence { hits: List<Instant?> }
 
+pub spec fn Coincidence.has(self, counter: Int, at: Int) -> Bool {
+  0 <= counter < @hits.size and @hits[counter] == at
+}
+
 // Returns the time of the first hit.
 pub fn Coincidence.at(self) -> Instant {
   @hits.filter_map(hit => hit).min() else panic("a coincidence has hits")

@@ -137,6 +137,24 @@ pub fn Desk.new(setup: Setup) -> Desk {
 
 pub fn Desk.coincidences(self) -> [Coincidence] { @matcher.found }
 
+// Whether the counter reported a hit at that moment in time for it to be judged, and it has been.
+pub spec fn Desk.has_judged_hit(self, number: Int, at: Int) -> Bool {
+  at < @judged_until and is_heard_hit(@counters, @received, number, at)
+}
+
+pub spec fn Desk.is_live_hit(self, number: Int, at: Int) -> Bool {
+  @has_judged_hit(number, at) and is_live(@counters, @setup, at)
+}
+
+// Returns the hits that the coincidences were found among.
+pub spec fn Desk.live_hits(self) -> SpecSet<(Int, Int)> {
+  claim every number: Int, at: Int { result.has((number, at)) == @is_live_hit(number, at) }
+  claim matching.times_of(@coincidences())
+    == rule_for(@setup).matches(result, @judged_until - @setup.window)
+
+  @matcher.added
+}
+
 pub fn Desk.receive(edit self, report: Report) -> Receipt {
   require report.counter < @counters.size
 
