@@ -5,6 +5,9 @@ pub const second = 1_000_000_000
 // Nanoseconds since the start of 1970. The limit, in the year 2255, is about all that an Int holds.
 pub type Instant = Int where 0 <= it <= 9_000_000_000 * second
 
+// Returns every nanosecond, for claims that count them.
+pub spec fn all_time() -> [Int] { range_list(0, Int.max_value()) }
+
 // Reads seconds since 1970 with up to nine decimal places, as `date +%s.%N` prints them.
 pub fn parse(text: [u8]) -> Instant? {
   (whole, fraction) = text.cut('.')

@@ -6,7 +6,7 @@
 part proofs/merging
 
 import ./backlog { Backlog, Hit }
-import ./instants { Instant }
+import ./instants { Instant, all_time }
 import ./matching { Coincidence, Matcher }
 import ./rule { Rule }
 import ./setups { Setup }
@@ -68,6 +68,10 @@ pub type Desk {
     counter.heard.covers(at) == counter.reported.covers(at)
       or (at < @judged_until and counter.reported.covers(at))
   }
+  claim every counter in @counters {
+    counter.late_hits == 0
+      or any at: Int { counter.reported.covers(at) and not counter.heard.covers(at) }
+  }
   claim every number: Int, at: Int {
     @unjudged.holds(number, at)
       == (at >= @judged_until and is_heard_hit(@counters, @received, number, at))
@@ -107,7 +111,7 @@ pub spec fn is_heard_hit(counters: [Counter], reports: [Report], number: Int, at
 // Returns how many of the hits are that counter's.
 pub spec fn hit_count(hits: SpecSet<(Int, Int)>, number: Int) -> Int {
   opaque
-  range_list(0, Int.max_value()).count(at => hits.has((number, at)))
+  all_time().count(at => hits.has((number, at)))
 }
 
 pub spec fn rule_for(setup: Setup) -> Rule {
@@ -120,6 +124,7 @@ pub spec fn rule_for(setup: Setup) -> Rule {
 
 pub fn Desk.new(setup: Setup) -> Desk {
   claim result.setup == setup and result.deadline == setup.start and result.received.is_empty()
+  claim result.is_on_time() and result.is_waiting()
 
   var matcher = Matcher.new(setup.required.size, setup.optional.size, setup.window)
   matcher.judge_before(setup.start)  // Its horizon keeps in step with `judged_until`.
@@ -146,6 +151,17 @@ pub spec fn Desk.is_live_hit(self, number: Int, at: Int) -> Bool {
   @has_judged_hit(number, at) and is_live(@counters, @setup, at)
 }
 
+// Whether nothing that it was told came too late.
+pub spec fn Desk.is_on_time(self) -> Bool {
+  every counter in @counters, at: Int { counter.heard.covers(at) == counter.reported.covers(at) }
+}
+
+// Whether it has judged as far as it can, which is to a moment that some counter has still to
+// report.
+pub spec fn Desk.is_waiting(self) -> Bool {
+  @counters.is_empty() or any counter in @counters { not counter.heard.covers(@judged_until) }
+}
+
 // Returns the hits that the coincidences were found among.
 pub spec fn Desk.live_hits(self) -> SpecSet<(Int, Int)> {
   claim every number: Int, at: Int { result.has((number, at)) == @is_live_hit(number, at) }
@@ -164,6 +180,9 @@ pub fn Desk.receive(edit self, report: Report) -> Receipt {
       @counters[report.counter].heard.covers(at)
     }
   }
+
+  claim if max(report.span.from, @setup.start) >= @deadline { result is not :late }
+  claim if (old self).is_on_time() and result is not :late { @is_on_time() }
 
   // No report changes what has been judged.
   claim @coincidences() == (old self).coincidences()
@@ -256,14 +275,13 @@ pub fn Desk.judge(edit self, deadline: Instant) {
   claim @deadline == max(old @deadline, deadline) and @judged_until >= old @judged_until
   claim @coincidences().starts_with((old self).coincidences())
   claim identical(@received, old @received) and @setup == old @setup
-  claim has_same_time(@counters, old @counters)
+  claim has_same_reports(@counters, old @counters)
 
-  // It only stops at a moment that some counter has still to report.
-  claim @counters.is_empty() or any counter in @counters { not counter.heard.covers(@judged_until) }
+  claim @is_waiting() and @is_on_time() == (old self).is_on_time()
 
   until = settled_until(@counters, max(@judged_until, deadline))
   while @unjudged.pop_before(until) is some(hit) {
-    invariant has_same_time(@counters, old @counters)
+    invariant has_same_reports(@counters, old @counters)
     invariant every number: Int, at: Int {
       @unjudged.holds(number, at) == (old @unjudged).holds(number, at)
         or (at < until and (old @unjudged).holds(number, at))
@@ -316,9 +334,11 @@ pub fn Desk.judge(edit self, deadline: Instant) {
   (@deadline, @judged_until) = (max(@deadline, deadline), until)
 }
 
-pub spec fn has_same_time(a: [Counter], b: [Counter]) -> Bool {
+pub spec fn has_same_reports(a: [Counter], b: [Counter]) -> Bool {
   a.size == b.size and every number in 0..a.size {
-    a[number].heard == b[number].heard and a[number].reported == b[number].reported
+    a[number].heard == b[number].heard
+      and a[number].reported == b[number].reported
+      and a[number].late_hits == b[number].late_hits
   }
 }
 

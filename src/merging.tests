@@ -58,6 +58,13 @@ test "a report that's sent again adds nothing, before it's judged or after" {
   expect desk.counters.all(each => each.live_hits == 1 and each.late_hits == 0)
 }
 
+test "where one counter's reports contradict each other, the first stands" {
+  var desk = new_desk()
+  expect desk.tell(0, 0, 60, [20]) == :ok and desk.tell(0, 0, 100, [50, 80]) == :repeated
+  for counter in 1..3 { _ = desk.tell(counter, 0, 100, [20, 50, 80]) }
+  expect desk.times() == [[20, 20, 20], [80, 80, 80]]
+}
+
 test "a reader that began just before the run isn't late" {
   var desk = Desk.new(Setup { required: ["top", "bottom"], optional: [], window: 10, start: 50 })
   for counter in 0..2 {

@@ -1,7 +1,71 @@
 // What the desk promises the club, in terms of the reports that it was sent. These follow from the
 // claims on Desk, so they hold of every desk, however it came about. Only proofs are here.
-import ./merging { Desk, Report, is_live, rule_for }
+import ./merging { Desk, Report, has_fired, is_live, is_reported, rule_for }
 import ./rule
+import ./spans
+
+// The order of arrival doesn't change the result. Two desks may get the reports in any order, each
+// as often as they like, and judge at different times on the way.
+pub proof fn order_is_ignored(a: Desk, b: Desk) {
+  require a.setup == b.setup, not a.counters.is_empty()
+  require every report in a.received { b.received.has(report) }
+  require every report in b.received { a.received.has(report) }
+  require are_consistent(a.received), a.is_on_time(), b.is_on_time()
+
+  // Each has judged as far as it can, and past the other's deadline, as it has if they're the same.
+  require a.is_waiting(), b.is_waiting(), a.deadline <= b.judged_until, b.deadline <= a.judged_until
+
+  claim a.judged_until == b.judged_until and a.coincidences() == b.coincidences()
+  claim every number in 0..a.counters.size { a.counters[number] == b.counters[number] }
+
+  prove every number: Int, at: Int {
+    is_reported(a.received, number, at) == is_reported(b.received, number, at)
+  }
+
+  prove every number: Int, at: Int {
+    has_fired(a.received, number, at) == has_fired(b.received, number, at)
+  } by {
+    fired_is_listed(a.received, number, at)
+    fired_is_listed(b.received, number, at)
+  }
+
+  prove every number in 0..a.counters.size, at: Int {
+    a.counters[number].heard.covers(at) == b.counters[number].heard.covers(at)
+  }
+
+  prove every number in 0..a.counters.size {
+    a.counters[number].heard == b.counters[number].heard
+      and a.counters[number].reported == b.counters[number].reported
+  } by {
+    spans.same_time_is_same_set(a.counters[number].heard, b.counters[number].heard)
+    spans.same_time_is_same_set(a.counters[number].reported, b.counters[number].reported)
+  }
+
+  prove a.judged_until == b.judged_until
+  prove every number: Int, at: Int { a.is_live_hit(number, at) == b.is_live_hit(number, at) }
+
+  rule.later_hits_are_ignored(
+    rule_for(a.setup),
+    a.live_hits(),
+    b.live_hits(),
+    a.judged_until - a.setup.window,
+  )
+  prove every number in 0..a.counters.size {
+    a.counters[number].live_hits == b.counters[number].live_hits
+      and a.counters[number].idle_hits == b.counters[number].idle_hits
+  } by {
+    merging.counts_are_exact(a, number)
+    merging.counts_are_exact(b, number)
+  }
+}
+
+// Whether reports of one counter list the same hits wherever they overlap. If they don't, the first
+// to arrive has to stand, since its time may be judged before the other comes.
+spec fn are_consistent(reports: [Report]) -> Bool {
+  every a in reports, b in reports, at in a.hits {
+    if a.counter == b.counter and b.span.has(at) { lists(b, at) }
+  }
+}
 
 // Each hit of a coincidence is one that its counter reported, and is in live time.
 pub proof fn nothing_is_made_up(desk: Desk, index: Size, number: Size, at: Int) {
@@ -43,11 +107,11 @@ spec fn lists(report: Report, at: Int) -> Bool {
 }
 
 proof fn fired_is_listed(reports: [Report], number: Int, at: Int) {
-  claim if merging.is_reported(reports, number, at) {
+  claim if is_reported(reports, number, at) {
     any report in reports {
       report.counter == number
         and report.span.from <= at < report.span.to
-        and lists(report, at) == merging.has_fired(reports, number, at)
+        and lists(report, at) == has_fired(reports, number, at)
     }
   }
 }

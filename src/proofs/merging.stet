@@ -24,7 +24,7 @@ proof fn one_more_hit(hits: SpecSet<(Int, Int)>, counter: Int, at: Instant) {
       == hit_count(hits, number) + Int(number == counter)
   } by {
     count_differs_at(
-      range_list(0, Int.max_value()),
+      all_time(),
       at,
       each => hits.has((number, each)),
       each => hits.with_key((counter, at)).has((number, each)),
@@ -35,4 +35,25 @@ proof fn one_more_hit(hits: SpecSet<(Int, Int)>, counter: Int, at: Instant) {
 proof fn no_hits(hits: SpecSet<(Int, Int)>) {
   require every number: Int, at: Int { not hits.has((number, at)) }
   claim every number: Int { hit_count(hits, number) == 0 }
+}
+
+// Each counter's counts are of just its judged hits, in live time and out of it.
+pub proof fn counts_are_exact(desk: Desk, number: Int) {
+  require 0 <= number < desk.counters.size
+  claim desk.counters[number].live_hits == all_time().count(at => desk.is_live_hit(number, at))
+  claim desk.counters[number].idle_hits
+    == all_time().count(at => desk.has_judged_hit(number, at) and not desk.is_live_hit(number, at))
+
+  unfold hit_count(desk.matcher.added, number)
+  unfold hit_count(desk.set_aside, number)
+  count_same(
+    all_time(),
+    at => desk.matcher.added.has((number, at)),
+    at => desk.is_live_hit(number, at),
+  )
+  count_same(
+    all_time(),
+    at => desk.set_aside.has((number, at)),
+    at => desk.has_judged_hit(number, at) and not desk.is_live_hit(number, at),
+  )
 }
