@@ -1,6 +1,6 @@
 // Live time, silent time, and the rates that are measured over the live time alone.
-import ./instants { second }
-import ./merging { Desk }
+import ./instants { all_time, second }
+import ./merging { Desk, is_live }
 import ./spans { Span, Spans }
 
 // Above this many hits in an average window, so many hits compete for partners that there's only an
@@ -39,15 +39,60 @@ pub fn silent_time(desk: Desk) -> Spans {
   live_time(desk).gaps(desk.setup.start, desk.judged_until)
 }
 
-// Returns a counter's hits per second, over the live time when it was heard, if there was any.
-pub fn hit_rate(desk: Desk, number: Size) -> F64? {
+// How many times something happened, in how many nanoseconds of live time.
+pub data Tally { count: Size, nanos: Int }
+
+// Returns a counter's hits in live time, and how much of that time it was heard.
+pub fn hit_tally(desk: Desk, number: Size) -> Tally {
+  require number < desk.counters.size
+  claim result.count == all_time()
+    .count(at => is_measured(desk, number, at) and merging.has_fired(desk.received, number, at))
+  claim result.nanos == all_time().count(at => is_measured(desk, number, at))
+
   counter = desk.counters[number]
-  per_second(counter.live_hits, live_time(desk).intersection(counter.heard))
+  measured = live_time(desk).intersection(counter.heard)
+  proof {
+    merging.counts_are_exact(desk, number)
+    count_same(
+      all_time(),
+      at => desk.is_live_hit(number, at),
+      at => is_measured(desk, number, at) and merging.has_fired(desk.received, number, at),
+    )
+    count_same(all_time(), at => measured.covers(at), at => is_measured(desk, number, at))
+  }
+
+  Tally { count: counter.live_hits, nanos: measured.length() }
 }
 
-pub fn per_second(count: Int, time: Spans) -> F64? {
-  if time.parts.is_empty() { none } else { F64(count) / in_seconds(time.length()) }
+spec fn is_measured(desk: Desk, number: Size, at: Int) -> Bool {
+  at < desk.judged_until
+    and is_live(desk.counters, desk.setup, at)
+    and number < desk.counters.size
+    and desk.counters[number].heard.covers(at)
 }
+
+pub fn coincidence_tally(desk: Desk) -> Tally {
+  claim result.count == desk.coincidences().size
+  claim result.nanos == all_time().count(
+    at => desk.setup.start <= at < desk.judged_until and is_live(desk.counters, desk.setup, at)
+  )
+
+  live = live_time(desk)
+  proof count_same(
+    all_time(),
+    at => live.covers(at),
+    at => desk.setup.start <= at < desk.judged_until and is_live(desk.counters, desk.setup, at),
+  )
+  Tally { count: desk.coincidences().size, nanos: live.length() }
+}
+
+// Returns none if there was no time to measure over.
+pub fn Tally.per_second(self) -> F64? {
+  if @nanos == 0 { none } else { F64(@count) / in_seconds(@nanos) }
+}
+
+// Returns a counter's hits per second, over the live time when it was heard, if there was any.
+pub fn hit_rate(desk: Desk, number: Size) -> F64? { hit_tally(desk, number).per_second() }
 
 pub data Chance { matches: F64, is_overestimate: Bool }
 

@@ -18,11 +18,9 @@ pub fn text(desk: Desk, gallery: Gallery?, local: Zone) -> Text {
 }
 
 fn summary(desk: Desk, local: Zone) -> Text {
-  (live, found) = (rates.live_time(desk), desk.coincidences().size)
-  var count = "{found}", by_chance = "unknown, with no live time"
-  if rates.per_second(found, live) is some(rate) {
-    count.add(", or {figure(rate * 60.0)} a minute")
-  }
+  found = rates.coincidence_tally(desk)
+  var count = "{found.count}", by_chance = "unknown, with no live time"
+  if found.per_second() is some(rate) { count.add(", or {figure(rate * 60.0)} a minute") }
 
   if rates.chance(desk) is some(chance) {
     by_chance = figure(chance.matches)
@@ -34,7 +32,7 @@ fn summary(desk: Desk, local: Zone) -> Text {
   rows: List<List<Text>> = [
     ["Began", wording.zoned_time(desk.setup.start, local)],
     ["Judged until", wording.zoned_time(desk.judged_until, local)],
-    ["Live time", wording.length(live.length())],
+    ["Live time", wording.length(found.nanos)],
     ["Silent time", "{wording.length(rates.silent_time(desk).length())}, left out of the rates"],
     ["Window", wording.length(desk.setup.window)],
     ["Coincidences", count],

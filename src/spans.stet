@@ -1,5 +1,7 @@
 // Stretches of time, and sets of them, such as all the time that one counter has reported.
-import ./instants { Instant }
+part proofs/spans
+
+import ./instants { Instant, all_time }
 
 // A span includes `from`, and stops just before `to`.
 pub data Span { from: Instant, to: Instant } where from < to
@@ -92,27 +94,10 @@ pub fn Spans.gaps(self, from: Instant, to: Instant) -> Spans {
 }
 
 // Returns the total length, in nanoseconds.
-pub fn Spans.length(self) -> Int { @parts.sum(part => part.to - part.from) }
+pub fn Spans.length(self) -> Int {
+  claim result == all_time().count(at => @covers(at))
+  claim (result == 0) == @parts.is_empty()
 
-// There's only one way to write a set.
-pub proof fn same_time_is_same_set(a: Spans, b: Spans) {
-  require every at: Int { a.covers(at) == b.covers(at) }
-  claim a == b
-
-  prove every part in a.parts { b.parts.has(part) } by { has_part(a, b, part) }
-  prove every part in b.parts { a.parts.has(part) } by { has_part(b, a, part) }
-
-  same_members_sorted(a.parts, b.parts, (x, y) => x.from < y.from)
-}
-
-proof fn has_part(a: Spans, b: Spans, part: Span) {
-  require a.parts.has(part), every at: Int { a.covers(at) == b.covers(at) }
-  claim b.parts.has(part)
-
-  prove b.covers(part.from) and not b.covers(part.from - 1) and not b.covers(part.to)
-
-  if b.parts.first_where(each => each.has(part.from)) is some(other) {
-    prove not a.covers(other.to)
-    prove other == part
-  }
+  proof lengths_add_up(@parts, Int.max_value())
+  @parts.sum(part => part.to - part.from)
 }
