@@ -16,12 +16,20 @@ type Record = begin(Setup) | round(Round)
 
 Record is Bytes { is_saved = true }
 
+claim every record: Record { bytes.try_decode<Record>(bytes.encode(record)) == record }
+
 pub unique type Journal { pub readonly desk: Desk, log: wal.BlockingLog }
+  claim @desk.is_waiting()
 
 // Carries on with the run in `folder`, whatever its setup, or begins one if there's none.
 pub fn Journal.open(folder: Path, setup_if_new: Setup) -> Journal {
   var replayed: Desk? = none
-  var log = wal.open_blocking(folder, log_name, record => replay(edit replayed, record))
+  var log = wal.open_blocking(folder, log_name, record => {
+    invariant if replayed is some(desk) { desk.is_waiting() }
+
+    replay(edit replayed, record)
+  })
+
   if take replayed is some(desk) { return Journal { desk, log } }
 
   log.append(bytes.encode(Record.begin(setup_if_new)))
@@ -32,6 +40,26 @@ pub fn Journal.open(folder: Path, setup_if_new: Setup) -> Journal {
 pub fn Journal.commit(edit self, round: Round) -> List<Receipt> {
   // The desk hears nothing that isn't on the disk.
   claim before apply(_, _) { wal.BlockingLog.append returned _ }
+
+  // There's no receipt until this very round has been saved.
+  claim if succeeds { result.size == round.reports.size }
+  claim if succeeds and not round.reports.is_empty() {
+    any wal.BlockingLog.append(_, saved) returned _ { saved == bytes.encode(Record.round(round)) }
+  }
+
+  claim if fails { identical(@desk, old @desk) }
+
+  // The desk gets each report, and no deadline but the round's.
+  claim if succeeds {
+    @desk.received == (old @desk).received + round.reports
+      and round.deadline <= @desk.judged_until
+      and @desk.deadline <= max((old @desk).deadline, round.deadline)
+  }
+
+  // The deadline comes after the reports, so only an earlier round's can make them late.
+  claim if succeeds and meet_deadline(round.reports, old @desk) {
+    not result.has(:late) and (@desk.is_on_time() or not (old @desk).is_on_time())
+  }
 
   if round.reports.is_empty() and round.deadline <= @desk.judged_until { return [] }
   @log.append(bytes.encode(Record.round(round)))
@@ -45,15 +73,41 @@ pub fn read_run(folder: Path) -> Desk {
   replayed else fail error.other("the run hasn't begun")
 }
 
+spec fn meet_deadline(reports: [Report], desk: Desk) -> Bool {
+  every report in reports { max(report.span.from, desk.setup.start) >= desk.deadline }
+}
+
 fn apply(edit desk: Desk, round: Round) -> List<Receipt> {
+  claim result.size == round.reports.size and desk.received == (old desk).received + round.reports
+  claim desk.is_waiting() and desk.deadline == max((old desk).deadline, round.deadline)
+  claim if meet_deadline(round.reports, old desk) {
+    not result.has(:late) and (desk.is_on_time() or not (old desk).is_on_time())
+  }
+
   var receipts = List<Receipt>()
-  for report in round.reports { receipts.push(desk.receive(report)) }
+  for done, report in round.reports {
+    invariant receipts.size == done and desk.received == (old desk).received + round.reports[..done]
+    invariant desk.deadline == (old desk).deadline and desk.setup == (old desk).setup
+    invariant if meet_deadline(round.reports, old desk) {
+      not receipts.has(:late) and (desk.is_on_time() or not (old desk).is_on_time())
+    }
+
+    receipts.push(desk.receive(report))
+  }
+
   desk.judge(round.deadline)
   receipts
 }
 
 // Returns false if the record doesn't belong here.
 fn replay(edit replayed: Desk?, saved: [u8]) -> Bool {
+  // No saved report is passed over.
+  claim if result and bytes.try_decode<Record>(saved) is some(:round(round)) {
+    old replayed is some(earlier)
+      and replayed is some(desk)
+      and desk.received == earlier.received + round.reports
+  }
+
   match bytes.try_decode<Record>(saved) else return false {
     :begin(setup) => {
       if replayed is not none { return false }

@@ -1,3 +1,4 @@
+import random
 import system { FakeDisk, FakeLog }
 import ./spans { Span }
 
@@ -18,6 +19,31 @@ test "a replay gives the same desk, with the same late hits" {
   expect desk.setup == setup and desk.judged_until == 100
   expect desk.counters == journal.desk.counters and desk.counters[1].late_hits == 1
   expect desk.coincidences() == journal.desk.coincidences() and desk.coincidences().size == 1
+}
+
+// Its reports may overlap, contradict each other or be late.
+fn made_up_round(edit rng: random.Rng, now: Instant) -> Round {
+  var reports = List<Report>()
+  for _ in 0..rng.below(4) {
+    from = now + rng.below(20)
+    span = Span { from, to: from + rng.between(1, 30) }
+    hits = List.filled_by(rng.below(5), _ => Instant(rng.between(span.from, span.to - 1)))
+    reports.push(Report { counter: rng.below(2), span, hits })
+  }
+
+  Round { reports, deadline: if rng.chance(0.5) { now + rng.below(10) } else { 0 } }
+}
+
+test "a run that's reopened after each round goes as one that never stops" (seed: u64) {
+  var rng = random.new(seed), steady = Journal.open("steady", setup)
+  for number in 0..12 {
+    round = made_up_round(edit rng, 10 * number)
+    var reopened = Journal.open("reopened", setup)
+    expect reopened.commit(round) == steady.commit(round)
+    expect reopened.desk.counters == steady.desk.counters
+    expect reopened.desk.coincidences() == steady.desk.coincidences()
+    expect reopened.desk.judged_until == steady.desk.judged_until
+  }
 }
 
 test "a round that can't be saved changes nothing" {
