@@ -26,12 +26,30 @@ type Answer = receipt | refusal(Refusal) | hang_up
 
 // One round's input. Each `receipt` among the answers stands for the next of the reports.
 type Inbox { reports: List<Report> = [], answers: List<(Int, Answer)> = [] }
+  claim @answers.count(((_, answer)) => answer is :receipt) == @reports.size
 
 // The connections, each under a number of its own.
 type Readers { all: Conns<Int>, lines: Map<Int, LineReader> = Map(), accepted: Int = 0 }
 
 // Runs until it's canceled, or the journal can't be written.
 pub fn serve(folder: Path, edit run: Journal, delay: Duration, local: Zone) {
+  // Each deadline that the desk is given is a full delay behind the clock. 0 gives up on nothing.
+  claim before merging.Desk.judge(_, deadline) {
+    deadline == 0 or (last instants.now returned now and now - deadline >= delay.micros() * 1000)
+  }
+
+  // Readers are only answered once the reports that they sent have been committed, and with the
+  // receipts for those.
+  claim before Readers.answer(_, answers, receipts) {
+    last Readers.collect returned inbox
+      and answers == inbox.answers
+      and last Journal.commit(_, round) returned given
+      and round.reports == inbox.reports
+      and given == receipts
+  }
+
+  claim never uses Conns.send except [Readers.answer]
+
   socket = protocol.socket_in(folder)
   listener = net.listen_at(socket)
   Log.line("listening at {socket}")

@@ -85,6 +85,16 @@ type Stall = Duration where it <= 59s, "can be at most 59s"
 type Window = NanoDuration where it.ns > 0, "has to be above zero"
 type Wait = Duration where it > 0s, "has to be above zero"
 
+// The daemon keeps to the delay that the command line asked for.
+claim before daemon.serve(_, _, delay, _) {
+  any cli.read<Command>(_, _, _, _, _) returned command {
+    command is :serve(_, _, options) and delay == options.delay
+  }
+}
+
+// Nothing but its loop adds a round to a run.
+claim never uses Journal.commit except [daemon.serve]
+
 fn serve(folder: Path, required: Required, options: Serve) {
   start = instants.from_moment(options.since else Clock.now())
     else fail cli.invalid("desk", "a run has to begin between 1970 and 2255")

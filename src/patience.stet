@@ -20,13 +20,18 @@ pub type Patience {
   readings: Deque<Reading> = Deque(),
 }
 
-pub fn Patience.new(delay: Duration) -> Patience { Patience { delay } }
+pub fn Patience.new(delay: Duration) -> Patience {
+  claim result.delay == delay
+
+  Patience { delay }
+}
 
 // Counts a round that took `elapsed` and ended at `now`. If the delay has run out for more time,
 // this returns the new deadline, and nothing before that should be waited for.
 pub fn Patience.count_round(edit self, elapsed: Duration, now: Instant) -> Instant? {
   // Whatever the clock has said before, no moment is given up on until it's a full delay old.
   claim if result is some(deadline) { now - deadline >= @delay.micros() * 1000 }
+  claim @delay == old @delay
 
   @listened += min(elapsed, longest_counted_round)
   if @readings.last() is some(last) and @listened - last.listened < reading_interval { return none }
