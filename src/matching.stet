@@ -13,8 +13,21 @@ pub spec fn Coincidence.has(self, counter: Int, at: Int) -> Bool {
   0 <= counter < @hits.size and @hits[counter] == at
 }
 
+// Returns the time of the first hit, for claims.
+pub spec fn Coincidence.opening(self) -> Instant {
+  opaque
+
+  claim every hit in @hits {
+    if hit is some(at) { result <= at and @hits.has(result) }
+  }
+
+  @hits.filter_map(hit => hit).min() else 0
+}
+
 // Returns the time of the first hit.
 pub fn Coincidence.at(self) -> Instant {
+  claim result == @opening()
+
   @hits.filter_map(hit => hit).min() else panic("a coincidence has hits")
 }
 
@@ -106,6 +119,7 @@ pub type Matcher {
   // apart.
   claim every each in @found { is_genuine(each.hits, @required, @window) }
   claim every each in @found { is_used_up(each.hits, @lanes) }
+  claim is_in_order(@found) and every each in @found { each.opening() < @horizon - @window }
   // What's found is just what the rule gives, for each window that ends before the horizon.
   claim times_of(@found)
     == Rule { counters: @lanes.size, required: @required, window: @window }.matches(
@@ -119,6 +133,10 @@ pub type Matcher {
 
 pub spec fn Matcher.rule(self) -> Rule {
   Rule { counters: @lanes.size, required: @required, window: @window }
+}
+
+pub spec fn is_in_order(found: [Coincidence]) -> Bool {
+  every i in 0..found.size, j in 0..i { found[j].opening() < found[i].opening() }
 }
 
 pub spec fn times_of(found: [Coincidence]) -> [[Int?]] { found.map(each => each.hits) }
@@ -220,6 +238,7 @@ fn Matcher.judge_window(edit self, opening: Instant) {
   prove hits == @rule().first_hits(@added, times_of(@found), opening)
   if hits[..@required].all(hit => hit is not none) {
     prove @rule().is_match(hits, opening)
+    prove Coincidence { hits }.opening() == opening
     use_up(edit @lanes, hits)
     @found.push(Coincidence { hits })
   } else {

@@ -55,21 +55,86 @@ pub data Pick { photo: Photo, index: Size, counter_count: Int, age: Duration }
 // More counters make a real ray likelier, and a younger track is sharper.
 fn Pick.rank(self) -> (Int, Duration) { (-@counter_count, @age) }
 
+spec fn is_as_good(pick: Pick, counter_count: Int, age: Duration) -> Bool {
+  pick.counter_count > counter_count or (pick.counter_count == counter_count and pick.age <= age)
+}
+
+spec fn age_in(photo: Photo, found: Coincidence) -> Duration {
+  photo.taken - instants.to_moment(found.opening())
+}
+
+// Whether the pick is of a coincidence that its photograph may show, and of the best of those.
+spec fn is_best_for_photo(pick: Pick, found: [Coincidence], track_life: Duration) -> Bool {
+  pick.index < found.size
+    and pick.counter_count == found[pick.index].hits.count(hit => hit is not none)
+    and pick.age == age_in(pick.photo, found[pick.index])
+    and 0s <= pick.age <= track_life
+    and every other in found {
+      if 0s <= age_in(pick.photo, other) <= track_life {
+        is_as_good(pick, other.hits.count(hit => hit is not none), age_in(pick.photo, other))
+      }
+    }
+}
+
+spec fn may_show_track(photo: Photo, found: [Coincidence], track_life: Duration) -> Bool {
+  any each in found { 0s <= age_in(photo, each) <= track_life }
+}
+
 // Returns the photographs that were taken at most `track_life` after a coincidence, best first.
-// `found` is in order of time.
 pub fn Album.best(self, found: [Coincidence], track_life: Duration) -> List<Pick> {
+  proved require matching.is_in_order(found)
+
+  // Each such photograph is there once, and no other is.
+  claim is_permutation(
+    result.map(pick => pick.photo),
+    @photos.filter(photo => may_show_track(photo, found, track_life)),
+  )
+  claim every pick in result { is_best_for_photo(pick, found, track_life) }
+  claim every i in 0..result.size, j in 0..i {
+    is_as_good(result[j], result[i].counter_count, result[i].age)
+  }
+
   times = found.map(each => instants.to_moment(each.at()))
   var picks = List<Pick>()
-  for photo in @photos {
-    var candidates = List<Pick>()
-    for index in times.partition_point(at => photo.taken - at > track_life)..times.size {
-      age = photo.taken - times[index]
-      if age < 0s { break }
-      candidates.push(Pick { photo, index, counter_count: found[index].counter_count(), age })
-    }
+  for done, photo in @photos {
+    invariant picks.map(pick => pick.photo)
+      == @photos[..done].filter(each => may_show_track(each, found, track_life))
+    invariant every pick in picks { is_best_for_photo(pick, found, track_life) }
 
-    if candidates.min_by(pick => pick.rank()) is some(pick) { picks.push(pick) }
+    if best_pick(photo, found, times, track_life) is some(pick) { picks.push(pick) }
   }
 
   picks.sorted_by(pick => pick.rank())
+}
+
+fn best_pick(photo: Photo, found: [Coincidence], times: [Moment], track_life: Duration) -> Pick? {
+  proved require matching.is_in_order(found)
+  proved require times.size == found.size
+    and every i in 0..found.size { times[i] == instants.to_moment(found[i].opening()) }
+  claim (result is not none) == may_show_track(photo, found, track_life)
+  claim if result is some(pick) {
+    pick.photo == photo and is_best_for_photo(pick, found, track_life)
+  }
+
+  prove every i in 0..times.size, j in 0..i { times[j] <= times[i] }
+  first = times.partition_point(at => photo.taken - at > track_life)
+  end = times.partition_point(at => at <= photo.taken)
+  prove every i in 0..found.size {
+    (first <= i < end) == (0s <= age_in(photo, found[i]) <= track_life)
+  }
+
+  var best: Pick? = none
+  for index in first..end {
+    invariant (best is none) == (index == first)
+    invariant if best is some(pick) {
+      pick.photo == photo and is_best_for_photo(pick, found[..index], track_life)
+    }
+
+    age = photo.taken - times[index]
+    pick = Pick { photo, index, counter_count: found[index].counter_count(), age }
+    if best is some(other) and other.rank() <= pick.rank() { continue }
+    best = pick
+  }
+
+  best
 }

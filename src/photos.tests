@@ -26,3 +26,27 @@ test "the best have the most counters, and then the youngest track" {
   expect picks.map(pick => "{pick.photo.name} {pick.index} {pick.age.ms()}")
     == ["6100 1 1100", "1000 0 0", "1500 0 500", "7500 2 1500", "3000 0 2000"]
 }
+
+type Tenth = Int where 0 <= it <= 30
+type Counters = Size where 2 <= it <= 4
+
+test "the best are those that a look at every pair finds" (
+  taken: List<Tenth>,
+  rays: Map<Tenth, Counters>,
+  life: Tenth,
+) {
+  times = rays.keys().sorted()
+  found = times.map(at => coincidence(100 * at, rays[at]))
+
+  // Each has its counters, negated, its age, and when it was taken, so the best sorts first.
+  var expected = List<(Int, Int, Int)>()
+  for at in taken {
+    shown = times.filter(ray => ray <= at <= ray + life)
+    if shown.map(ray => (-rays[ray], at - ray, Int(at))).min() is some(best) { expected.push(best) }
+  }
+
+  picks = album_of(taken.map(at => 100 * at)).best(found, life * 100ms)
+  expect picks.map(pick => (-pick.counter_count, pick.age.ms() / 100, pick.photo.taken.ms() / 100))
+    == expected.sorted()
+  expect picks.all(pick => 100 * times[pick.index] == (pick.photo.taken - pick.age).ms())
+}

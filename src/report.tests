@@ -66,6 +66,21 @@ test "a whole report" {
   })
 }
 
+test "the list of best photographs keeps to --best and --track-life" {
+  with_machine(() => {
+    record_a_minute()
+    for (name, at) in [("a.jpg", -55), ("b.jpg", -19), ("c.jpg", -16)] { add_photo(name, at) }
+    expect run_command("report run --photos photos --track-life 4s --best 2").stdout.contains("""
+
+      Best photographs  Taken         Counters
+      b.jpg             1 s after #2  top+bottom+side
+      c.jpg             4 s after #2  top+bottom+side
+
+
+      """)
+  })
+}
+
 test "a camera's clock can be corrected" {
   with_machine(() => {
     record_a_minute()
