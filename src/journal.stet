@@ -87,7 +87,6 @@ fn apply(edit desk: Desk, round: Round) -> List<Receipt> {
   var receipts = List<Receipt>()
   for done, report in round.reports {
     invariant receipts.size == done and desk.received == (old desk).received + round.reports[..done]
-    invariant desk.deadline == (old desk).deadline and desk.setup == (old desk).setup
     invariant if meet_deadline(round.reports, old desk) {
       not receipts.has(:late) and (desk.is_on_time() or not (old desk).is_on_time())
     }

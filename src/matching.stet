@@ -178,7 +178,6 @@ pub fn Matcher.add(edit self, counter: Size, at: Instant) {
   claim @found == old @found and @horizon == old @horizon and @rule() == (old self).rule()
 
   spec before = @added
-  proof rule.matches_are_real(@rule(), before, @horizon - @window)
   proof rule.later_hits_are_ignored(
     @rule(),
     before,
@@ -199,8 +198,6 @@ pub fn Matcher.judge_before(edit self, horizon: Instant) {
   claim identical(@added, old @added) and @rule() == (old self).rule()
 
   while earliest_hit(@lanes) is some(opening) and horizon - opening > @window {
-    invariant old @horizon <= @horizon <= max(old @horizon, horizon)
-
     @skip_to(proof_only(opening + @window))
     @judge_window(opening)
   }
@@ -279,11 +276,6 @@ fn drop_hits_at(edit lanes: [Lane], opening: Instant) {
 
   for counter in 0..lanes.size {
     invariant every i in counter..lanes.size { identical(lanes[i], (old lanes)[i]) }
-    invariant every i in 0..counter, at: Int {
-      lanes[i].holds(at) == ((old lanes)[i].holds(at) and at != opening)
-    }
-
-    invariant every i in 0..counter { lanes[i].follows((old lanes)[i]) }
 
     prove if lanes[counter].waiting.first() is some(first) { lanes[counter].holds(first) }
     if lanes[counter].waiting.first() == opening { lanes[counter].use_first() }

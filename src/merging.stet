@@ -260,9 +260,6 @@ fn queue_new_hits(
             and not _rest.has(other)))
     }
 
-    invariant late == 0
-      or any hit in report.hits { from <= hit < judged_until and not reported.covers(hit) }
-
     if at < from or reported.has(at) { continue }
     if at < judged_until { late += 1 } else { unjudged.push(Hit { at, counter: report.counter }) }
   }

@@ -99,7 +99,6 @@ pub fn Album.best(self, found: [Coincidence], track_life: Duration) -> List<Pick
   for done, photo in @photos {
     invariant picks.map(pick => pick.photo)
       == @photos[..done].filter(each => may_show_track(each, found, track_life))
-    invariant every pick in picks { is_best_for_photo(pick, found, track_life) }
 
     if best_pick(photo, found, times, track_life) is some(pick) { picks.push(pick) }
   }
@@ -116,7 +115,6 @@ fn best_pick(photo: Photo, found: [Coincidence], times: [Moment], track_life: Du
     pick.photo == photo and is_best_for_photo(pick, found, track_life)
   }
 
-  prove every i in 0..times.size, j in 0..i { times[j] <= times[i] }
   first = times.partition_point(at => photo.taken - at > track_life)
   end = times.partition_point(at => at <= photo.taken)
   prove every i in 0..found.size {

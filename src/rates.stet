@@ -58,7 +58,6 @@ pub fn hit_tally(desk: Desk, number: Size) -> Tally {
       at => desk.is_live_hit(number, at),
       at => is_measured(desk, number, at) and merging.has_fired(desk.received, number, at),
     )
-    count_same(all_time(), at => measured.covers(at), at => is_measured(desk, number, at))
   }
 
   Tally { count: counter.live_hits, nanos: measured.length() }
@@ -77,13 +76,7 @@ pub fn coincidence_tally(desk: Desk) -> Tally {
     at => desk.setup.start <= at < desk.judged_until and is_live(desk.counters, desk.setup, at)
   )
 
-  live = live_time(desk)
-  proof count_same(
-    all_time(),
-    at => live.covers(at),
-    at => desk.setup.start <= at < desk.judged_until and is_live(desk.counters, desk.setup, at),
-  )
-  Tally { count: desk.coincidences().size, nanos: live.length() }
+  Tally { count: desk.coincidences().size, nanos: live_time(desk).length() }
 }
 
 // Returns none if there was no time to measure over.

@@ -46,14 +46,4 @@ pub proof fn counts_are_exact(desk: Desk, number: Int) {
 
   unfold hit_count(desk.matcher.added, number)
   unfold hit_count(desk.set_aside, number)
-  count_same(
-    all_time(),
-    at => desk.matcher.added.has((number, at)),
-    at => desk.is_live_hit(number, at),
-  )
-  count_same(
-    all_time(),
-    at => desk.set_aside.has((number, at)),
-    at => desk.has_judged_hit(number, at) and not desk.is_live_hit(number, at),
-  )
 }

@@ -9,6 +9,7 @@ pub proof fn same_time_is_same_set(a: Spans, b: Spans) {
   prove every part in a.parts { b.parts.has(part) } by { has_part(a, b, part) }
   prove every part in b.parts { a.parts.has(part) } by { has_part(b, a, part) }
 
+  // They have the same parts, and each has them in order.
   same_members_sorted(a.parts, b.parts, (x, y) => x.from < y.from)
 }
 
@@ -20,7 +21,6 @@ proof fn has_part(a: Spans, b: Spans, part: Span) {
 
   if b.parts.first_where(each => each.has(part.from)) is some(other) {
     prove not a.covers(other.to)
-    prove other == part
   }
 }
 
@@ -51,13 +51,5 @@ proof fn count_with_last(parts: [Span], end: Int) {
       + min(end, last.to)
       - last.from
 
-  if end > last.from {
-    count_with_last(parts, end - 1)
-  } else {
-    count_same(
-      range_list(0, end),
-      at => any part in parts { part.from <= at < part.to },
-      at => any part in earlier { part.from <= at < part.to },
-    )
-  }
+  if end > last.from { count_with_last(parts, end - 1) }
 }
