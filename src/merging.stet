@@ -68,10 +68,12 @@ pub type Desk {
     counter.heard.covers(at) == counter.reported.covers(at)
       or (at < @judged_until and counter.reported.covers(at))
   }
+  // It has no late hits unless some of its time came too late.
   claim every counter in @counters {
     counter.late_hits == 0
       or any at: Int { counter.reported.covers(at) and not counter.heard.covers(at) }
   }
+  // The backlog has just the hits that were heard and aren't judged yet.
   claim every number: Int, at: Int {
     @unjudged.holds(number, at)
       == (at >= @judged_until and is_heard_hit(@counters, @received, number, at))
@@ -182,6 +184,12 @@ pub fn Desk.receive(edit self, report: Report) -> Receipt {
   }
 
   claim if max(report.span.from, @setup.start) >= @deadline { result is not :late }
+
+  // A reader is told `late` just when some of its time in the run goes unheard.
+  claim (result is :late) == any at in max(report.span.from, @setup.start)..report.span.to {
+    not @counters[report.counter].heard.covers(at)
+  }
+
   claim if (old self).is_on_time() and result is not :late { @is_on_time() }
 
   // No report changes what has been judged.
@@ -273,7 +281,6 @@ pub fn Desk.judge(edit self, deadline: Instant) {
   claim @coincidences().starts_with((old self).coincidences())
   claim identical(@received, old @received) and @setup == old @setup
   claim has_same_reports(@counters, old @counters)
-
   claim @is_waiting() and @is_on_time() == (old self).is_on_time()
 
   until = settled_until(@counters, max(@judged_until, deadline))
