@@ -66,7 +66,7 @@ Once a line is on the disk, it's answered:
 - **Expected by chance** is for counters that fire independently, at steady rates. For two, it's
   about 2 × window × one's rate × the other's × live time, less up to a tenth since no hit is used
   twice. If a required counter fires more than once in 20 windows, it's only an upper limit, and is
-  marked "or fewer".
+  marked "or fewer". Just short of that, it's about 1% too high for three or four required counters.
 - **Best photographs** were taken within `--track-life` after a coincidence. Those with more
   counters come first, and then those taken sooner. A photograph's time is its file's modification
   time, so copy with `cp -p`, and correct the camera's clock with `--camera-ahead`.
@@ -75,23 +75,63 @@ A day of three counters at 10 hits a second takes about 20 MB of disk, and a sec
 
 ## What's proved
 
-- No counter's hit is in two coincidences. That hits reach the matching in order, each once, is
-  checked for every hit as the program runs.
-- Every coincidence has a hit on each required counter, and no two of its hits are further apart
-  than the window.
-- A moment is judged only once every counter has reported it or its deadline has passed, and a
-  deadline is at least the allowed delay behind the clock. A report that meets its deadline is
-  never called late, whatever arrived before it.
-- Neither a report nor further judging changes a coincidence that has been found. The daemon applies
-  a report only after the journal has saved it.
+The proofs start from reports that have been read from their lines, and stop at the numbers and
+lists that get printed. They cover calls that return, and don't rule out a crash. src/promises.stet
+has the main ones, and src/rule.stet has the rule for a coincidence.
+
+**Order of arrival**
+- Two desks with the same setup, the same reports and the same last deadline have the same
+  coincidences, counts and heard time. That holds in any order, with any repeats, and whenever they
+  judged on the way. It needs that no report was late, and that no counter contradicts itself.
+- A report that meets its deadline is never late. The desk's answer is `late` just when some of the
+  report's time in the run goes unheard.
+
+**Coincidences**
+- They're just the ones that the rule gives for the hits in live time, in order of time.
+- Each of their hits is one that its counter reported, in live time. No hit is in two.
+- Each has a hit on every required counter, and no two of its hits are more than the window apart.
+- None is missed. Once a hit's window has been judged, if that hit is in live time and left over,
+  then some required counter has no such hit in the window.
+- Neither a report nor further judging changes one that has been found.
+
+**The delay and the journal**
+- A moment is judged only once every counter has reported it or its deadline has passed. Each
+  deadline that the running daemon applies is at least `--delay` behind the clock as it last read
+  it.
+- The daemon applies and answers a round's reports only after the journal has saved them. A saved
+  round decodes to what was saved, and replaying it gives the desk all of its reports. That a save
+  outlasts a power cut is left to Stet's server/wal, and only tested here.
+
+**Rates**
 - Judged time is live exactly where every required counter was heard, and silent everywhere else.
-- Of the photographs that were found, none is nearer to a time than the one that's chosen for it.
+- A counter's rate is worked out from just its hits in live time, each counted once, and from the
+  length of the live time when it was heard. Its other judged hits are counted as set aside. The
+  rate of coincidences is from their number and the length of the live time.
+
+**Photographs,** of those that were found
+- None is nearer to a time than the one that's chosen for it.
+- The best are just those taken within the track's life after a coincidence, each once and with the
+  best coincidence that it may show. Those with more counters come first, and then those taken
+  sooner.
 
 ## What's only tested
 
-- That the order of arrival doesn't change the result, that no coincidence is missed, and that hits
-  in silent time are left out. Shuffled and repeated reports are compared with a plain model.
-- The rates, the figure for chance (also against random noise) and the choice of best photographs.
-- Reading lines, finding photographs, the report's text, and how the daemon's loop joins the parts.
-- That answered reports outlast kills, power cuts and a failing disk, in simulation. test/run.sh
-  also freezes and kills the real daemon, and test/load.sh gives it a day's hits.
+- The division that makes a rate, the count of late hits, and whether a report is `ok` or
+  `repeated`.
+- The figure for chance. It's compared with up to six hours of noise on two and three counters just
+  short of the "or fewer" mark, and with shorter runs beyond it.
+- That deadlines do come, and that the delay only runs while the desk is listening.
+- Reading lines, all of `send` and `fake`, and that each answer goes to the line that it's for.
+- Finding photographs and their times, cutting the list to `--best`, and all the text that's
+  printed.
+- That a reopened run is the same as one that never stopped, and that answered reports outlast
+  kills, power cuts and a failing disk, in simulation. test/run.sh also freezes and kills the real
+  daemon, and test/load.sh gives it a day's hits.
+
+Tests also compare the coincidences, from shuffled and repeated reports, and the best photographs
+with plain models.
+
+## What's checked as it runs
+
+- A report's span isn't empty and holds all of its hits, and its counter is one of the run's,
+  whether it comes from the socket or the journal.
