@@ -70,3 +70,13 @@ test "a wrong name or a missing desk ends the reader" {
       == CommandResult { exit_code: 1, stderr: "desk: the desk has no counter of that name\n" }
   })
 }
+
+test "a recording that begins before the run isn't cut short without a word" {
+  with_machine(() => {
+    _ = start_desk()
+    expect run_send("top", "alive @-70\n@-65\n@-55\nalive @-50\n") == CommandResult {
+      exit_code: 1,
+      stderr: "top: reports are from before the run began (see serve's --since)\n",
+    }
+  })
+}
