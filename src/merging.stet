@@ -190,6 +190,20 @@ pub fn Desk.receive(edit self, report: Report) -> Receipt {
     not @counters[report.counter].heard.covers(at)
   }
 
+  // It's only told `ok` if every one of its hits was taken.
+  claim if result is :ok {
+    every at in report.hits { is_heard_hit(@counters, @received, report.counter, at) }
+  }
+
+  // Nor is it told `repeated` or `early` without cause.
+  claim if result is :repeated {
+    any at in report.span.from..report.span.to { is_reported(old @received, report.counter, at) }
+  }
+
+  claim if result is :early {
+    report.span.to <= @setup.start or any at in report.hits { at < @setup.start }
+  }
+
   claim if (old self).is_on_time() and result is not :late { @is_on_time() }
 
   // No report changes what has been judged.

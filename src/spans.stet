@@ -38,7 +38,10 @@ pub fn Spans.has(self, at: Instant) -> Bool {
 }
 
 pub fn Spans.overlaps(self, span: Span) -> Bool {
+  claim result == any at in span.from..span.to { @covers(at) }
+
   index = @parts.partition_point(part => part.to <= span.from)
+  prove if @parts.get(index) is some(part) { @covers(max(part.from, span.from)) }
   @parts.get(index) is some(part) and part.from < span.to
 }
 
