@@ -12,6 +12,7 @@ files for photographs:
     stet release -o out/desk
 
     out/desk serve run top bottom --optional side --delay 5s &
+    sleep 1
     out/desk fake top --for 30s | out/desk send run top &
     out/desk fake side --for 30s --rays 0.2 | out/desk send run side &
     out/desk fake bottom --for 30s --lag 2s | out/desk send run bottom &
@@ -55,7 +56,7 @@ Once a line is on the disk, it's answered:
 | `ok` | It was used |
 | `late` | Some of its time had been judged without it. The rest was used |
 | `repeated` | Some of its time had been reported before. The rest was used |
-| `early` | All of its time is before the run began |
+| `early` | A hit, or all of its time, is before the run began. The rest was used |
 | `error: …` | It wasn't used, for that reason |
 
 ## The report

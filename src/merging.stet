@@ -16,8 +16,8 @@ pub data Report { counter: Size, span: Span, hits: List<Instant> }
   where hits.all(at => span.has(at))
 
 // `late` means that some of the span had been judged without it, and `repeated` that some of it
-// had been reported before. Either way, the rest of it is used. Time before the run began is no
-// part of it, and `early` means that the span has no other.
+// had been reported before. `early` means that a hit, or the whole span, is before the run began.
+// In each case, the rest of the report is used.
 pub type Receipt = ok | late | repeated | early
 
 pub data Counter {
@@ -222,6 +222,8 @@ pub fn Desk.receive(edit self, report: Report) -> Receipt {
   edit counter = @counters[report.counter]
   receipt: Receipt = if counter.heard.first_gap(span.from) < min(span.to, @judged_until) {
     :late
+  } else if report.hits.any(at => at < @setup.start) {
+    :early
   } else if counter.reported.overlaps(span) {
     :repeated
   } else {

@@ -67,11 +67,11 @@ test "where one counter's reports contradict each other, the first stands" {
 
 test "a reader that began just before the run isn't late" {
   var desk = Desk.new(Setup { required: ["top", "bottom"], optional: [], window: 10, start: 50 })
-  for counter in 0..2 {
-    expect desk.tell(counter, 0, 50, [20]) == :early
-    expect desk.tell(counter, 49, 100, [49, 70]) == :ok
-  }
+  for counter in 0..2 { expect desk.tell(counter, 0, 50, [20]) == :early }
+  expect desk.tell(0, 49, 100, [70]) == :ok
 
+  // A hit that's left out is mentioned, even if the report is sent again.
+  for _ in 0..2 { expect desk.tell(1, 49, 100, [49, 70]) == :early }
   expect desk.times() == [[70, 70]] and desk.counters.all(each => each.late_hits == 0)
 }
 
