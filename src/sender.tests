@@ -80,3 +80,19 @@ test "a recording that begins before the run isn't cut short without a word" {
     }
   })
 }
+
+test "a reader that had to wait for the desk still learns that its time was reported before" {
+  with_machine(() => {
+    first = start_desk()
+    expect run_send("top", "alive @-60\nalive @-50\n") == CommandResult {}
+    first.signal(:term)
+    expect first.wait_for_exit(1s) == 0
+
+    top = start_command("send run top")
+    top.type_text(with_times("alive @-60\n@-55\nalive @-50\n"))
+    top.close_input()
+    wait(1s)
+    _ = start_desk()
+    expect top.wait_for_exit(5s) == 1 and top.stderr().contains("reported before")
+  })
+}
