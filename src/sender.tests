@@ -96,3 +96,40 @@ test "a reader that had to wait for the desk still learns that its time was repo
     expect top.wait_for_exit(5s) == 1 and top.stderr().contains("reported before")
   })
 }
+
+// The run begins at -60.
+type Second = Int where -63 <= it <= -54
+
+data Recording { from: Second, hit: Second, to: Second } where from <= hit < to
+
+fn Recording.lines(self) -> Text { "alive @{@from}\n@{@hit}\nalive @{@to}\n" }
+
+type DeskState = running | stopped | restarted
+
+test "wherever the desk was, a reader exits with 0 just when its recording was used" (
+  earlier: Recording,
+  recording: Recording,
+) {
+  state = each(DeskState.all)
+  is_repeat = max(max(earlier.from, recording.from), -60) < min(earlier.to, recording.to)
+  is_used = recording.hit >= -60 and not is_repeat
+
+  with_machine(() => {
+    desk = start_desk("top bottom --delay 1h")
+    _ = run_send("top", earlier.lines())
+
+    // The reader has been in touch with this desk before it gets to the recording.
+    top = start_command("send run top")
+    top.type_text(with_times("alive @-30\nalive @-29\n"))
+    wait(200ms)
+
+    if state is not :running { desk.signal(:kill) }
+    if state is :restarted { _ = start_desk("top bottom --delay 1h") }
+    top.type_text(with_times(recording.lines()))
+    top.close_input()
+    wait(200ms)
+    if state is :stopped { _ = start_desk("top bottom --delay 1h") }
+
+    expect top.wait_for_exit(5s) == if is_used { 0 } else { 1 }
+  })
+}
