@@ -12,13 +12,13 @@ import ./stream { Stream }
 
 const retry_interval = 200ms
 
-type Link { connection: net.Conn, answers: LineReader }
+// The reports from one read of the input. `was_sent` says whether a desk may have seen them.
+type Batch { unanswered: Deque<Text>, was_sent: Bool = false }
 
 type Sender {
   counter: Name,
   socket: Path,
   retry_for: Duration,
-  link: Link? = none,
   last_answer: Text = "ok",
   is_all_used: Bool = true,
 }
@@ -35,7 +35,7 @@ pub fn send(folder: Path, counter: Name, max_gap: Duration, retry_for: Duration)
 
     pieces = input.take_pieces()
     reports = pieces.map(piece => protocol.format_report(counter, piece.span, piece.hits))
-    sender.deliver(Deque.of(reports))
+    sender.deliver(Batch { unanswered: Deque.of(reports) })
   }
 
   sender.is_all_used
@@ -63,10 +63,10 @@ fn Sender.read_lines(
   }
 }
 
-fn Sender.deliver(edit self, take unanswered: Deque<Text>) {
+fn Sender.deliver(edit self, take batch: Batch) {
   var give_up_at: MonotonicTime? = none
-  while not unanswered.is_empty() {
-    @exchange(edit unanswered, is_resend: give_up_at is not none) catch e {
+  while not batch.unanswered.is_empty() {
+    @exchange(edit batch) catch e {
       if e is UnknownCounter(_) { fail error.other("the desk has no counter of that name") }
       limit = give_up_at else {
         @log("waiting for a desk at {@socket}")
@@ -83,25 +83,23 @@ fn Sender.deliver(edit self, take unanswered: Deque<Text>) {
 
 data UnknownCounter {}
 
-// Sends the reports, and removes each as it's answered. A failure drops the connection.
-fn Sender.exchange(edit self, edit unanswered: Deque<Text>, is_resend: Bool) {
-  var link = @link.take() else Link {
-    connection: net.connect_at(@socket),
-    answers: LineReader.new(protocol.max_line_bytes),
-  }
+// Sends the reports, and removes each as it's answered. It makes a new connection each time, since
+// a failure on an old one wouldn't say whether the desk had stopped before this try or during it.
+fn Sender.exchange(edit self, edit batch: Batch) {
+  connection = net.connect_at(@socket)
+  is_resend = replace(edit batch.was_sent, true)
+  connection.add(batch.unanswered.map(report => report).join(""))
 
-  link.connection.add(unanswered.map(report => report).join(""))
-  while not unanswered.is_empty() {
-    if not link.connection.next_line(edit link.answers) { fail error.other("it hung up") }
-    answer = link.answers.line().utf8_lossy()
+  var answers = LineReader.new(protocol.max_line_bytes)
+  while not batch.unanswered.is_empty() {
+    if not connection.next_line(edit answers) { fail error.other("it hung up") }
+    answer = answers.line().utf8_lossy()
     if answer.ends_with(Refusal.unknown_counter.reason) { fail UnknownCounter {} }
 
     // The desk may have saved a report just before it stopped.
     @note_answer(if is_resend and answer == "repeated" { "ok" } else { answer })
-    unanswered.pop_front()
+    batch.unanswered.pop_front()
   }
-
-  @link = link
 }
 
 // Logs only changes, since a counter that lags has the same trouble with every report.

@@ -1,4 +1,5 @@
-import server/scenarios { CommandResult, run_command, start_command, wait }
+import net
+import server/scenarios { CommandResult, main_host, run_command, start_command, wait }
 import ./scenes { start_desk, with_machine, with_times }
 
 with scenarios
@@ -131,5 +132,27 @@ test "wherever the desk was, a reader exits with 0 just when its recording was u
     if state is :stopped { _ = start_desk("top bottom --delay 1h") }
 
     expect top.wait_for_exit(5s) == if is_used { 0 } else { 1 }
+  })
+}
+
+// Stands in for a desk that saves a report and stops before it can answer, and then comes back.
+fn lose_first_answer() {
+  io.make_folders("run")
+  listener = net.listen_at("run/socket")
+  for answer in ["", "repeated\n"] {
+    :ok(connection) = listener.next_client() else panic("the reader connects")
+    var lines = LineReader.new(1000)
+    expect connection.next_line(edit lines)
+    connection.add(answer)
+  }
+}
+
+test "a report whose answer was lost isn't taken for another reader's" {
+  with_machine(() => {
+    top = start_command("send run top")
+    top.type_text(with_times("alive @-60\n@-55\n"))
+    top.close_input()
+    main_host().run_function(() => lose_first_answer() catch e { panic("{e}") })
+    expect top.wait_for_exit(5s) == 0
   })
 }
