@@ -50,6 +50,9 @@ pub fn serve(folder: Path, edit run: Journal, delay: Duration, local: Zone) {
 
   claim never uses Conns.send except [Readers.answer]
 
+  // A write to standard output can wait for ever, and the readers would wait with it.
+  claim never uses Stdout
+
   socket = protocol.socket_in(folder)
   listener = net.listen_at(socket)
   Log.line("listening at {socket}")
