@@ -36,7 +36,10 @@
 - If the clock is put back, nothing new is used until it has passed the judged time again. After a
   large correction, begin a new run.
 - If the journal can't be written, `serve` exits with 1 and answers nothing that it hasn't saved.
-  A signal stops it with 0.
+  A signal stops it with 0, or with 101 if a paused terminal has taken only part of a line.
+- The desk doesn't wait for its output to be read. Coincidences are kept until it is, or until 5 s
+  after a signal. If the output is closed or fails, the desk logs that and carries on. It does wait
+  for its log, on standard error.
 - A `report` that runs while the daemon is writing may show a round that a power cut then loses.
 - A folder that `serve` creates is private to its user. Whoever can open the socket is trusted.
 - `send` vouches for the time between two lines, unless they're more than `--max-gap` apart or a

@@ -1,4 +1,4 @@
-// The daemon's running commentary: coincidences on standard output, and silences in the log.
+// The daemon's running commentary: coincidences to print, and silences in the log.
 import zone { Zone }
 import ./merging { Desk }
 import ./wording
@@ -10,12 +10,12 @@ pub fn Announcer.new(desk: Desk, local: Zone) -> Announcer {
   Announcer { local, listed: desk.coincidences().size }
 }
 
-pub fn Announcer.announce(edit self, desk: Desk) {
+pub fn Announcer.announce(edit self, desk: Desk, print: fn(Str)) {
   for found in desk.coincidences()[@listed..] {
     @listed += 1
     at = wording.exact_time(found.at(), @local)
     counters = wording.counters_in(found, desk.setup)
-    Console.print("#{@listed}  {at}  {counters}  spread {wording.length(found.spread())}")
+    print("#{@listed}  {at}  {counters}  spread {wording.length(found.spread())}")
   }
 
   if desk.judged_until == desk.setup.start { return }

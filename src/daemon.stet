@@ -32,7 +32,7 @@ type Inbox { reports: List<Report> = [], answers: List<(Int, Answer)> = [] }
 type Readers { all: Conns<Int>, lines: Map<Int, LineReader> = Map(), accepted: Int = 0 }
 
 // Runs until it's canceled, or the journal can't be written.
-pub fn serve(folder: Path, edit run: Journal, delay: Duration, local: Zone) {
+pub fn serve(folder: Path, edit run: Journal, delay: Duration, local: Zone, print: fn(Str)) {
   // Each deadline that the desk is given is a full delay behind the clock. 0 gives up on nothing.
   claim before merging.Desk.judge(_, deadline) {
     deadline == 0 or (last instants.now returned now and now - deadline >= delay.micros() * 1000)
@@ -50,9 +50,6 @@ pub fn serve(folder: Path, edit run: Journal, delay: Duration, local: Zone) {
 
   claim never uses Conns.send except [Readers.answer]
 
-  // A write to standard output can wait for ever, and the readers would wait with it.
-  claim never uses Stdout
-
   socket = protocol.socket_in(folder)
   listener = net.listen_at(socket)
   Log.line("listening at {socket}")
@@ -67,7 +64,7 @@ pub fn serve(folder: Path, edit run: Journal, delay: Duration, local: Zone) {
 
     Inbox { reports, answers } = readers.collect(run.desk.setup, latest: Clock.now() + delay)
     readers.answer(answers, run.commit(Round { reports, deadline }))
-    commentary.announce(run.desk)
+    commentary.announce(run.desk, print)
   }
 
   as_cleanup(() => {

@@ -95,3 +95,14 @@ test "a stalled counter holds up the rest only for the delay" {
     expect desk.stderr().ends_with("\"side\" is silent\n\"side\" is reporting\n")
   })
 }
+
+test "it carries on when its output has been closed" {
+  with_machine(() => {
+    desk = start_desk()
+    desk.close_output()
+    _ = talk("top @-60 @-5 @-7\nbottom @-60 @-5 @-7\n")
+    expect talk("top @-5 @0 @-3\nbottom @-5 @0 @-3\n") == ["ok", "ok"]
+    expect desk.stderr().count("no more will be printed") == 1
+    expect run_command("report run").stdout.contains("Coincidences        2,")
+  })
+}

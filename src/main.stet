@@ -11,6 +11,7 @@ import ./fake
 import ./instants
 import ./journal { Journal }
 import ./photos
+import ./printer
 import ./report { Gallery }
 import ./sender
 import ./setups { Name, Setup }
@@ -86,7 +87,7 @@ type Window = NanoDuration where it.ns > 0, "has to be above zero"
 type Wait = Duration where it > 0s, "has to be above zero"
 
 // The daemon keeps to the delay that the command line asked for.
-claim before daemon.serve(_, _, delay, _) {
+claim before daemon.serve(_, _, delay, _, _) {
   any cli.read<Command>(_, _, _, _, _) returned command {
     command is :serve(_, _, options) and delay == options.delay
   }
@@ -96,6 +97,9 @@ claim before daemon.serve(_, _, delay, _) {
 claim never uses Journal.commit except [daemon.serve]
 
 fn serve(folder: Path, required: Required, options: Serve) {
+  // A write to standard output can wait for ever, so only the printer's own task makes one.
+  claim never uses Stdout except [printer.print_all]
+
   start = instants.from_moment(options.since else Clock.now())
     else fail cli.invalid("desk", "a run has to begin between 1970 and 2255")
   wanted = Setup { required, optional: options.optional, window: options.window.ns, start }
@@ -115,7 +119,7 @@ fn serve(folder: Path, required: Required, options: Serve) {
   }
 
   _ = sockets.until_signal([:int, :term, :hup], 10s, () => {
-    daemon.serve(folder, edit run, options.delay, local)
+    printer.with_printer(print => daemon.serve(folder, edit run, options.delay, local, print))
   })
 }
 
