@@ -1,4 +1,4 @@
-import server/scenarios { CommandResult, kill, power_loss, run_command, wait }
+import server/scenarios { CommandResult, kill, main_host, power_loss, run_command, wait }
 import ./scenes { start_desk, talk, with_machine }
 
 with scenarios
@@ -104,5 +104,22 @@ test "it carries on when its output has been closed" {
     expect talk("top @-5 @0 @-3\nbottom @-5 @0 @-3\n") == ["ok", "ok"]
     expect desk.stderr().count("no more will be printed") == 1
     expect run_command("report run").stdout.contains("Coincidences        2,")
+  })
+}
+
+test "a desk whose folder was replaced leaves the new desk's socket alone" {
+  is_moved = each(true, false)
+  with_machine(() => {
+    first = start_desk("top bottom --delay 1h")
+    main_host().run_function(() => {
+      (if is_moved { io.rename("run", "earlier") } else { io.remove_tree("run") }) catch e {
+        panic("{e}")
+      }
+    })
+
+    _ = start_desk("top bottom --delay 1h")
+    first.signal(:term)
+    expect first.wait_for_exit(1s) == 0
+    expect talk("top @-60 @0\n") == ["ok"]
   })
 }
