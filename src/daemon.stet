@@ -50,6 +50,8 @@ pub fn serve(folder: Path, edit run: Journal, delay: Duration, local: Zone, prin
 
   claim never uses Conns.send except [Readers.answer]
 
+  // By the time that this desk stops, the path may lead to another run's folder.
+  own_folder = io.Folder.open_to_edit(folder)
   socket = protocol.socket_in(folder)
   listener = net.listen_at(socket)
   Log.line("listening at {socket}")
@@ -70,7 +72,7 @@ pub fn serve(folder: Path, edit run: Journal, delay: Duration, local: Zone, prin
   as_cleanup(() => {
     // This sends the last answers.
     tasks.limit_waits(patience.round_time, () => readers.all.wait())
-    io.remove(socket)
+    own_folder.remove(protocol.socket_name)
   })
 }
 

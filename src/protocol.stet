@@ -19,7 +19,9 @@ pub table Refusal | reason: Str {
   in_the_future   | "TO is further ahead of the desk's clock than the allowed delay"
 }
 
-pub fn socket_in(folder: Path) -> Path { "{folder}/socket" }
+pub const socket_name = "socket"
+
+pub fn socket_in(folder: Path) -> Path { "{folder}/{socket_name}" }
 
 pub fn format_report(name: Str, span: Span, hits: [Instant]) -> Text {
   var line = "{name} {instants.format(span.from)} {instants.format(span.to)}"
