@@ -60,3 +60,19 @@ test "whatever fails, no answered report is lost, and no hit is counted twice" {
       """)
   })
 }
+
+test "--window and --max-gap are the ones that are applied" {
+  with_machine(() => {
+    desk = start_desk("top bottom --window 20ms")
+    for (name, lines) in [
+      ("top", "alive @-60\n@-58\n@-56\nalive @-55\n@-50\nalive @-49\n"),
+      ("bottom", "alive @-60\n@-58.02\n@-56.020000001\nalive @-53\nalive @-52\nalive @-49\n"),
+    ] {
+      expect run_command("send run {name} --max-gap 3s", input: with_times(lines)).exit_code == 0
+    }
+
+    wait(12s)
+    expect desk.stdout() == "#1  2027-03-01 08:59:02.000000  top+bottom  spread 20 ms\n"
+    expect run_command("report run").stdout.contains("2027-03-01 08:59:05  5 s ")
+  })
+}
