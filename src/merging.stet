@@ -190,9 +190,15 @@ pub fn Desk.receive(edit self, report: Report) -> Receipt {
     not @counters[report.counter].heard.covers(at)
   }
 
-  // It's only told `ok` if every one of its hits was taken.
+  // It's only told `ok` if every one of its hits was taken, and its time in the run was all new.
   claim if result is :ok {
     every at in report.hits { is_heard_hit(@counters, @received, report.counter, at) }
+  }
+
+  claim if result is :ok {
+    every at in max(report.span.from, @setup.start)..report.span.to {
+      not is_reported(old @received, report.counter, at)
+    }
   }
 
   // Nor is it told `repeated` or `early` without cause.
