@@ -8,6 +8,16 @@
 - **What if two reports of one counter contradict each other?** SPEC.md says that arrival order
   never matters. Here the first stands, so it does matter then. To avoid that, every moment would
   have to wait out the whole delay.
+- **Do the counters give times in whole milliseconds?** Here chance assumes much finer times. If
+  they're as coarse as the window, pure noise looks like a 50% excess, and nothing warns of it. The
+  figure could allow for that if the desk were told how fine the times are.
+- **Should the report include time that's still being waited for?** Here it doesn't, so loaded
+  recordings can show no coincidences until the delay has run out. It could show them as
+  provisional, or say how many hits are waiting.
+- **Is the time around a hit that came out of order live?** Here it is, without that hit, since it
+  may have been judged already. `send` could hold lines back for a moment and sort them.
+- **Should a run outlast a wrong clock?** Here a clock that's a day ahead for longer than the delay
+  makes the next day's reports late. The desk could stop when its clock jumps.
 
 ## What must always hold
 1. No hit is counted in two coincidences.
@@ -43,9 +53,16 @@
 - A `report` that runs while the daemon is writing may show a round that a power cut then loses.
 - A folder that `serve` creates is private to its user. Whoever can open the socket is trusted.
 - `send` vouches for the time between two lines, unless they're more than `--max-gap` apart or a
-  line between them can't be read. It skips a hit that's earlier than the line before.
+  line between them can't be read. It skips a hit that's up to `--max-gap` earlier than the line
+  before, and starts afresh from one that's earlier still.
 - `send` exits with 1 if any of its input wasn't used, or it couldn't reach the desk for
-  `--retry-for`.
+  `--retry-for`. But if a desk took a report and stopped without answering, `send` takes `repeated`
+  for that report to mean that it was saved.
+- `send` waits for a frozen desk's answer without limit. It reads no input while it waits for a
+  desk, so a counter's pipe fills after about 3,000 hits.
+- Lines that are far out of order are slow in bulk. Shuffled, a day of one-second lines takes 2 s to
+  load and to report on, and a week takes two minutes.
+- A journal that has been cut short reads as a run that stopped earlier.
 - Photographs are the folder's own regular files with a picture's extension, apart from hidden ones.
-  Of two that are equally near, the later is listed.
+  Links aren't followed. Of two that are equally near, the later is listed.
 - Times are shown in the machine's time zone.

@@ -40,8 +40,13 @@ isn't taken for a silent one:
     alive 1799216920
 
 The counters have to use the desk's clock, and their times should be much finer than the window.
-To load recordings made earlier, begin the run back then, as in `--since 2027-01-05T15:00:00Z`, with
-a `--delay` that's long enough to send them all.
+With times in whole milliseconds and a window of 1 ms, chance makes half as many matches again as
+the report expects.
+
+To load recordings made earlier, begin the run just before them, as in
+`--since 2027-01-05T15:00:00Z`, with a `--delay` that's long enough to send them all. The desk waits
+that long at the first moment that a recording lacks, and the report stops there. So once they're
+all sent, stop the desk, and run it again for a few seconds with `--delay 1s`.
 
 A reader can also write to the Unix socket `run/socket` itself. Each line, `NAME FROM TO HIT...`,
 says that a counter was listening from FROM until just before TO, and lists all its hits in that
@@ -84,8 +89,12 @@ has the main ones, and src/rule.stet has the rule for a coincidence.
 - Two desks with the same setup, the same reports and the same last deadline have the same
   coincidences, counts and heard time. That holds in any order, with any repeats, and whenever they
   judged on the way. It needs that no report was late, and that no counter contradicts itself.
-- A report that meets its deadline is never late. The desk's answer is `late` just when some of the
-  report's time in the run goes unheard.
+
+**Answers to a report**
+- It's `late` just when some of the report's time in the run goes unheard. That never happens to a
+  report that arrives before the desk has given up waiting for its time.
+- It's `ok` only if every hit was taken, and none of its time in the run had been reported before.
+- It's `repeated` or `early` only for the reason in the table above.
 
 **Coincidences**
 - They're just the ones that the rule gives for the hits in live time, in order of time.
@@ -117,8 +126,9 @@ has the main ones, and src/rule.stet has the rule for a coincidence.
 
 ## What's only tested
 
-- The division that makes a rate, the count of late hits, and whether a report is `ok` or
-  `repeated`.
+- That the counters, the window and the other options are the ones on the command line. Only
+  `--delay` is proved to be.
+- The division that makes a rate, and the count of late hits.
 - The figure for chance. It's compared with up to six hours of noise on two and three counters just
   short of the "or fewer" mark, and with shorter runs beyond it.
 - That deadlines do come, and that the delay only runs while the desk is listening.
@@ -127,7 +137,7 @@ has the main ones, and src/rule.stet has the rule for a coincidence.
   printed.
 - That a reopened run is the same as one that never stopped, and that answered reports outlast
   kills, power cuts and a failing disk, in simulation. test/run.sh also freezes and kills the real
-  daemon, and test/load.sh gives it a day's hits.
+  daemon, test/load.sh gives it a day's hits, and test/output.sh leaves its output unread.
 
 Tests also compare the coincidences, from shuffled and repeated reports, and the best photographs
 with plain models.
