@@ -1,7 +1,7 @@
 import file_details
 import system { FileTime }
 import server/scenarios { CommandResult, main_host, run_command, wait, write_file }
-import ./scenes { nine, start_desk, talk, with_machine }
+import ./scenes { nine, start_desk, talk, with_machine, with_times }
 
 with scenarios
 
@@ -121,5 +121,81 @@ test "a missing run or folder of photographs is an error" {
     _ = start_desk()
     expect run_command("report run --photos none")
       == CommandResult { exit_code: 1, stderr: "desk: \"none\": no such file or folder\n" }
+  })
+}
+
+// The tests below load recordings into a run that began at the start of 2027.
+const new_year = 1_798_761_600
+
+// Sends a line whose times are in seconds after that.
+fn load(line: Str, answer: Str = "ok") { expect talk(with_times("{line}\n", new_year)) == [answer] }
+
+// Returns the times of evenly spaced hits, for such a line.
+fn every_so_often(count: Int, first_ms: Int, apart_ms: Int) -> Text {
+  times = List.filled_by(count, n => first_ms + n * apart_ms)
+  times.map(ms => "@{ms / 1000}.{(ms % 1000).zero_pad(3)}").join(" ")
+}
+
+// Returns the rest of the first line that starts with `label`.
+fn row(printed: Str, label: Str) -> Text? {
+  line = try printed.lines().first_where(each => each.starts_with("{label} "))
+  line[label.size..].trim()
+}
+
+// Returns none if the figure is marked.
+fn unmarked_chance(printed: Str) -> F64? { (try row(printed, "Expected by chance")).to_float() }
+
+fn report_on(lines: [Text], counters: Str = "top bottom") -> Text {
+  _ = start_desk("{counters} --delay 5m", new_year)
+  for line in lines { load(line) }
+  run_command("report run").stdout
+}
+
+test "times in whole milliseconds are shown, and chance allows for them" {
+  with_machine(() => {
+    printed = report_on([
+      "top @0 @100 {every_so_often(1000, 1, 100)}",
+      "bottom @0 @100 {every_so_often(1000, 51, 100)}",
+    ])
+    expect unmarked_chance(printed) is some(matches) and 28.0 <= matches <= 31.0
+    expect printed.contains("""
+      Window              1 ms
+      Time step           1 ms
+      Coincidences        0,
+      """)
+  })
+}
+
+test "chance allows for a time step that's longer than the window" {
+  with_machine(() => {
+    printed = report_on([
+      "top @0 @1000 {every_so_often(1000, 10, 1000)}",
+      "bottom @0 @1000 {every_so_often(1000, 510, 1000)}",
+    ])
+    expect unmarked_chance(printed) is some(matches) and 9.5 <= matches <= 10.5
+    expect row(printed, "Time step") == "10 ms"
+  })
+}
+
+test "one hit with a fine time is enough to leave out the time step" {
+  with_machine(() => {
+    printed = report_on([
+      "top @0 @100 @0.001001 {every_so_often(999, 101, 100)}",
+      "bottom @0 @100 {every_so_often(1000, 51, 100)}",
+    ])
+    expect row(printed, "Time step") is none and row(printed, "Expected by chance") == "19.6"
+  })
+}
+
+test "the time step takes 20 hits on each required counter, and ignores optional ones" {
+  count = each(19, 20)
+  with_machine(() => {
+    lines: List<Text> = [
+      "top @0 @100 {every_so_often(1000, 1, 100)}",
+      "bottom @0 @100 {every_so_often(count, 51, 100)}",
+      "side @0 @100 @7.123456",
+    ]
+    step = row(report_on(lines, "top bottom --optional side"), "Time step")
+    expect if count == 20 { step == "1 ms" } else { step is none }
   })
 }

@@ -9,20 +9,20 @@ pub const nine = 1_803_891_600
 
 pub fn with_machine(scene: fn()) { scenarios.run(main.main, autostart: false, scene) }
 
-// Starts a daemon in the folder "run", whose run began a minute before nine.
-pub fn start_desk(arguments: Str = "top bottom") -> HostProcess {
-  desk = start_command("serve run {arguments} --since 2027-03-01T08:59:00Z")
+// Starts a daemon in the folder "run". By default its run began a minute before nine.
+pub fn start_desk(arguments: Str = "top bottom", since: Int = nine - 60) -> HostProcess {
+  desk = start_command("serve run {arguments} --since {Moment.from_seconds(since)}")
   expect becomes_true(5s, () => desk.stderr().contains("listening at"))
   desk
 }
 
-// Replaces each @ and the whole seconds after it with that time after nine.
-pub fn with_times(text: Str) -> Text {
+// Replaces each @ and the whole seconds after it with that time after `origin`.
+pub fn with_times(text: Str, origin: Int = nine) -> Text {
   parts = text.split('@').list()
   var whole = copy parts[0]
   for part in parts[1..] {
     end = part.bytes.find_where(b => not b.is_digit() and b != '-') else part.size
-    whole.add("{nine + (part[..end].to_int() else panic("a number follows @"))}{part[end..]}")
+    whole.add("{origin + (part[..end].to_int() else panic("a number follows @"))}{part[end..]}")
   }
 
   whole
