@@ -1,6 +1,7 @@
 import random
 import ./instants { Instant }
 import ./merging { Report }
+import ./model
 import ./setups { Name, Setup }
 
 fn new_desk(required: List<Name>, window: setups.Window = 1_000_000) -> Desk {
@@ -70,13 +71,15 @@ test "with a crowded window, the figure is marked as too high" {
 }
 
 // Each counter fires at random at its own rate, in hits a second, and reports once a minute.
-fn desk_after_noise(per_second: [Int], minutes: Int) -> Desk {
+// It rounds its times down to a multiple of `step`.
+fn desk_after_noise(per_second: [Int], minutes: Int, step: Int = 1) -> Desk {
   var desk = new_desk(List.filled_by(per_second.size, number => Name("c{number}")))
   var rng = random.new(7)
   for minute in 0..minutes {
     span = Span { from: minute * 60 * second, to: (minute + 1) * 60 * second }
     for counter, rate in per_second {
-      hits = List.filled_by(60 * rate, _ => Instant(rng.between(span.from, span.to - 1)))
+      hits =
+        List.filled_by(60 * rate, _ => Instant(rng.between(span.from, span.to - 1) / step * step))
       _ = desk.receive(Report { counter, span, hits })
     }
 
@@ -106,4 +109,56 @@ test "a marked figure is never too low" {
   desk = desk_after_noise(per_second, 5)
   expected = chance(desk) else panic("there's live time")
   expect expected.is_overestimate and expected.matches > F64(desk.coincidences().size)
+}
+
+test "noise doesn't look like rays, whatever its times are rounded to" {
+  set_time_limit(120s)
+  (per_second, step, hours): (List<Int>, Int, Int) = each(
+    ([45, 45], 1000, 1),
+    ([45, 45], 10_000, 1),
+    ([45, 45], 100_000, 1),
+    ([10, 10], 1_000_000, 10),
+    ([24, 24, 24], 1_000_000, 6),
+    ([1, 1], 10_000_000, 10),
+  )
+  desk = desk_after_noise(per_second, hours * 60, step)
+  expected = chance(desk) else panic("there's live time")
+  expect not expected.is_overestimate
+  expect (F64(desk.coincidences().size) - expected.matches).abs() < 3.0 * expected.matches.sqrt()
+}
+
+// Each counter has its number of hits, on the first of `ticks` that are `step` apart.
+fn desk_with_ticks(hit_counts: [Int], ticks: Int, step: Int, window: setups.Window) -> Desk {
+  var desk = new_desk(List.filled_by(hit_counts.size, number => Name("c{number}")), window)
+  span = Span { from: 0, to: ticks * step }
+  for counter, count in hit_counts {
+    _ = desk.receive(Report { counter, span, hits: List.filled_by(count, n => Instant(n * step)) })
+  }
+
+  desk.judge(span.to)
+  desk
+}
+
+test "with any time step, chance is within 5% of the true average, or marked and above it" (
+  seed: u64,
+) {
+  var rng = random.new(seed)
+  counters = rng.between(2, 10)
+  step = 10.pow(rng.between(1, 9))
+  reach = rng.below(12 / counters)
+  window = max(reach * step + if rng.chance(0.5) { 0 } else { rng.below(step) }, 1)
+
+  // The counters may be quiet, just short of the mark, just past it or as busy as can be.
+  ticks = 4001
+  most_unmarked = ticks * step / (20 * (window + step))
+  (fewest, most) = each((20, most_unmarked), (most_unmarked, most_unmarked + 1), (20, ticks))
+  hit_counts =
+    List.filled_by(counters, _ => if rng.chance(0.8) { rng.between(fewest, most) } else { fewest })
+
+  expected =
+    chance(desk_with_ticks(hit_counts, ticks, step, window)) else panic("there's live time")
+  odds = hit_counts.map(count => F64(count) / F64(ticks))
+  ratio = expected.matches / (model.coincidences_per_tick(odds, reach) * F64(ticks))
+  expect if expected.is_overestimate { ratio >= 1.0 } else { 0.95 <= ratio <= 1.05 }
+  expect expected.is_overestimate == hit_counts.any(count => count > most_unmarked)
 }
