@@ -8,9 +8,10 @@
 - **What if two reports of one counter contradict each other?** SPEC.md says that arrival order
   never matters. Here the first stands, so it does matter then. To avoid that, every moment would
   have to wait out the whole delay.
-- **Do the counters give times in whole milliseconds?** Here chance assumes much finer times. If
-  they're as coarse as the window, pure noise looks like a 50% excess, and nothing warns of it. The
-  figure could allow for that if the desk were told how fine the times are.
+- **Do the required counters all round their times alike?** A run has one time step, which is the
+  finest counter's, so a mix counts as a kind of coarseness that isn't recognized. That does no harm
+  with two counters. With two in hundredths of a second and a third in milliseconds, noise gives
+  about four times what's expected. Each counter could have a step of its own.
 - **Should the report include time that's still being waited for?** Here it doesn't, so loaded
   recordings can show no coincidences until the delay has run out. It could show them as
   provisional, or say how many hits are waiting.
@@ -28,6 +29,8 @@
 5. Time when a required counter was silent is in no rate, and is shown separately.
 6. A report that the desk has answered is never lost, and a listed coincidence never changes.
 7. No photograph is nearer to a coincidence than the one that's listed with it.
+8. Coarse times alone don't make steady noise look like rays, within the limit that README.md gives.
+9. A run that an earlier version saved still opens, with the same coincidences.
 
 ## Other rules
 - The earliest unused hit opens a window, which includes its end, and each counter puts in its first

@@ -39,9 +39,11 @@ isn't taken for a silent one:
     1799216919.402113
     alive 1799216920
 
-The counters have to use the desk's clock, and their times should be much finer than the window.
-With times in whole milliseconds and a window of 1 ms, chance makes half as many matches again as
-the report expects.
+The counters have to use the desk's clock. Coarse times make more matches by chance, and the report
+allows for that if all the required counters round to the same power of ten, such as whole
+milliseconds. **It doesn't recognize other kinds of coarseness,** such as steps of 4 ms, or counters
+that round differently from each other. Those can make noise look like rays, unless their steps are
+much finer than the window.
 
 To load recordings made earlier, begin the run just before them, as in
 `--since 2027-01-05T15:00:00Z`, with a `--delay` that's long enough to send them all. The desk waits
@@ -69,10 +71,16 @@ Once a line is on the disk, it's answered:
 - **Live time** is when all the required counters were heard. Every rate is measured over it alone.
 - **Set aside** counts hits while a required counter was silent. **Late** counts those that arrived
   after their time was judged. Neither is in a coincidence or a rate.
+- **Time step** is the largest of 1 s, 100 ms and so on down to 1 ns that divides the times of all
+  the required counters' hits in live time. It's shown, and allowed for, once each of them has 20
+  such hits, if it's at least a hundredth of the window.
 - **Expected by chance** is for counters that fire independently, at steady rates. For two, it's
   about 2 × window × one's rate × the other's × live time, less up to a tenth since no hit is used
   twice. If a required counter fires more than once in 20 windows, it's only an upper limit, and is
   marked "or fewer". Just short of that, it's about 1% too high for three or four required counters.
+  With a time step, the mark is decided with the step added to the window. An unmarked figure is
+  then within 5% of the average for any number of counters, and a marked one can be several times
+  the average.
 - **Best photographs** were taken within `--track-life` after a coincidence. Those with more
   counters come first, and then those taken sooner. A photograph's time is its file's modification
   time, so copy with `cp -p`, and correct the camera's clock with `--camera-ahead`.
@@ -130,7 +138,9 @@ has the main ones, and src/rule.stet has the rule for a coincidence.
   `--delay` is proved to be.
 - The division that makes a rate, and the count of late hits.
 - The figure for chance. It's compared with up to six hours of noise on two and three counters just
-  short of the "or fewer" mark, and with shorter runs beyond it.
+  short of the "or fewer" mark, and with shorter runs beyond it. With a time step, it's compared
+  with up to ten hours of rounded noise, and with the exact average for two to ten counters and
+  windows of up to five steps.
 - That deadlines do come, and that the delay only runs while the desk is listening.
 - Reading lines, all of `send` and `fake`, and that each answer goes to the line that it's for.
 - Finding photographs and their times, cutting the list to `--best`, and all the text that's

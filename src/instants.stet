@@ -5,6 +5,18 @@ pub const second = 1_000_000_000
 // Nanoseconds since the start of 1970. The limit, in the year 2255, is about all that an Int holds.
 pub type Instant = Int where 0 <= it <= 9_000_000_000 * second
 
+// How coarse some times are, in nanoseconds: a power of ten, up to a second.
+pub type Step = Int
+  where it is 1 | 10 | 100 | 1000 | 10_000 | 100_000 | 1_000_000 | 10_000_000 | 100_000_000
+    | 1_000_000_000
+
+// Returns the largest step, up to `step`, that divides the time.
+pub fn refine(step: Step, at: Instant) -> Step {
+  var finer = step
+  while at % finer != 0 { finer /= 10 }
+  finer
+}
+
 // Returns every nanosecond, for claims that count them.
 pub spec fn all_time() -> [Int] { range_list(0, Int.max_value()) }
 

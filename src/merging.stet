@@ -6,7 +6,7 @@
 part proofs/merging
 
 import ./backlog { Backlog, Hit }
-import ./instants { Instant, all_time }
+import ./instants { Instant, Step, all_time, second }
 import ./matching { Coincidence, Matcher }
 import ./rule { Rule }
 import ./setups { Setup }
@@ -49,6 +49,8 @@ pub type Desk {
   pub readonly counters: List<Counter>,
   pub readonly deadline: Instant,      // The allowed delay has run out for all time before this.
   pub readonly judged_until: Instant,  // Nothing before this can change any more.
+  // The largest step that divides the time of each required counter's hits in live time.
+  pub readonly step: Step = second,
   unjudged: Backlog,
   matcher: Matcher,
   pub readonly received: ProofOnly<List<Report>> = proof_only([]),
@@ -348,6 +350,7 @@ pub fn Desk.judge(edit self, deadline: Instant) {
     if @counters[..@setup.required.size].all(counter => counter.heard.has(hit.at)) {
       proof one_more_hit(@matcher.added, hit.counter, hit.at)
       @counters[hit.counter].live_hits += 1
+      if hit.counter < @setup.required.size { @step = instants.refine(@step, hit.at) }
       @matcher.add(hit.counter, hit.at)
     } else {
       proof one_more_hit(@set_aside, hit.counter, hit.at)

@@ -1,11 +1,17 @@
 // Live time, silent time, and the rates that are measured over the live time alone.
-import ./instants { all_time, second }
+import ./instants { Step, all_time, second }
 import ./merging { Desk, is_live }
 import ./spans { Span, Spans }
 
 // Above this many hits in an average window, so many hits compete for partners that there's only an
 // upper limit on chance matches.
 const crowded_hits_per_window = 0.05
+
+// With fewer hits than this on a required counter, round times aren't taken as a sign of a step.
+const fewest_hits_for_step = 20
+
+// A step that goes into the window more often than this is too fine to matter.
+const most_steps_in_window = 100
 
 // Returns the judged time when every required counter was heard.
 pub fn live_time(desk: Desk) -> Spans {
@@ -87,36 +93,92 @@ pub fn Tally.per_second(self) -> F64? {
 // Returns a counter's hits per second, over the live time when it was heard, if there was any.
 pub fn hit_rate(desk: Desk, number: Size) -> F64? { hit_tally(desk, number).per_second() }
 
+// Returns the step in the required counters' times, if chance has to allow for it.
+pub fn time_step(desk: Desk) -> Step? {
+  required = desk.counters[..desk.setup.required.size]
+  if required.any(counter => counter.live_hits < fewest_hits_for_step) { return none }
+  if desk.step * most_steps_in_window < desk.setup.window { none } else { desk.step }
+}
+
 pub data Chance { matches: F64, is_overestimate: Bool }
 
 // Returns how many coincidences to expect if the required counters fired at random, each at its
 // steady rate.
 pub fn chance(desk: Desk) -> Chance? {
+  step = time_step(desk)
   var per_window = List<F64>()
   for number in 0..desk.setup.required.size {
-    per_window.push((try hit_rate(desk, number)) * in_seconds(desk.setup.window))
+    per_window.push((try hit_rate(desk, number)) * in_seconds(desk.setup.window + (step else 0)))
   }
 
   is_crowded = per_window.any(hits => hits > crowded_hits_per_window)
-  each_window = if is_crowded { most_matches(per_window) } else { likely_matches(per_window) }
-  windows = F64(live_time(desk).length()) / F64(desk.setup.window)
-  Chance { matches: each_window * windows, is_overestimate: is_crowded }
+  matches = if step is some(nanos) {
+    matches_on_ticks(desk, nanos, is_crowded)
+  } else {
+    each_window = if is_crowded {
+      most_matches(per_window, per_window.map(hits => -(-hits).expm1()))
+    } else {
+      likely_matches(per_window)
+    }
+
+    each_window * (F64(live_time(desk).length()) / F64(desk.setup.window))
+  }
+
+  Chance { matches, is_overestimate: is_crowded }
+}
+
+// With a time step, hits only fall on its multiples, the ticks, and a counter has at most one at
+// each. A window holds the tick that opens it and `reach` more.
+fn matches_on_ticks(desk: Desk, step: Step, is_crowded: Bool) -> F64 {
+  ticks = F64(live_time(desk).tick_count(step))
+  reach = desk.setup.window / step
+  per_tick =
+    desk.counters[..desk.setup.required.size].map(counter => F64(counter.live_hits) / ticks)
+  each_tick = if is_crowded {
+    most_matches(per_tick, per_tick.map(odds => fires_within(reach + 1, odds)))
+  } else {
+    likely_matches_at_tick(per_tick, reach)
+  }
+
+  each_tick * ticks
+}
+
+// Returns the odds that a counter fires in that many ticks, from its odds at each.
+fn fires_within(ticks: Int, odds: F64) -> F64 {
+  var fired = 0.0
+  for _ in 0..ticks { fired += (1.0 - fired) * odds }
+  fired
 }
 
 // Any counter can open a window, and each of the others then has to fire within it. That's too many
 // matches, since it lets two windows that overlap share a hit.
-fn most_matches(per_window: [F64]) -> F64 {
+fn most_matches(openings: [F64], odds_of_joining: [F64]) -> F64 {
   var matches = 0.0
-  for opener, openings in per_window {
-    var joined = openings
-    for other, hits in per_window {
-      if other != opener { joined *= -(-hits).expm1() }
+  for opener, opened in openings {
+    var joined = opened
+    for other, odds in odds_of_joining {
+      if other != opener { joined *= odds }
     }
 
     matches += joined
   }
 
   matches
+}
+
+// A match opens at a tick if every counter fires in its window, but not every one does in the rest
+// of that window. That counts a burst twice if one counter fires at both its ends, more than a
+// window apart, and the divisor takes most of those out.
+fn likely_matches_at_tick(per_tick: [F64], reach: Int) -> F64 {
+  var in_window = 1.0, in_rest = 1.0, total = 0.0
+  for odds in per_tick {
+    in_window *= fires_within(reach + 1, odds)
+    in_rest *= fires_within(reach, odds)
+    total += odds * F64(reach)
+  }
+
+  n = F64(per_tick.size)
+  (in_window - in_rest) / (1.0 + total / (n * n))
 }
 
 // The textbook's figure for n counters is n times the product of their hits per window. It counts

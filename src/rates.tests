@@ -162,3 +162,38 @@ test "with any time step, chance is within 5% of the true average, or marked and
   expect if expected.is_overestimate { ratio >= 1.0 } else { 0.95 <= ratio <= 1.05 }
   expect expected.is_overestimate == hit_counts.any(count => count > most_unmarked)
 }
+
+test "a step counts from a hundredth of the window" {
+  steps =
+    [1_000_000, 1_000_001].map(window => time_step(desk_with_ticks([20, 20], 50, 10_000, window)))
+  expect steps == [10_000, none]
+}
+
+test "only the required counters' hits in live time set the step, which is at most a second" {
+  var desk = new_desk(["top", "bottom"])
+  for counter in 0..2 {
+    tell(edit desk, counter, 0, 200, List.filled_by(20, n => 10 * n))
+  }
+
+  // The first is optional, the second is set aside, and the last isn't judged.
+  for (counter, at) in [(2, 5 * second + 1), (0, 250 * second + 1), (1, 300 * second + 1)] {
+    _ = desk.receive(Report { counter, span: Span { from: at, to: at + 1 }, hits: [at] })
+  }
+
+  desk.judge(300 * second)
+  expect time_step(desk) == second
+}
+
+test "live time that's in scraps shorter than the step has all of its ticks" {
+  var desk = new_desk(["top", "bottom"])
+  for tick in 0..1000 {
+    span = Span { from: tick * second, to: tick * second + second / 2 }
+    for counter in 0..2 {
+      hits: List<Instant> = if tick % 50 == counter { [span.from] } else { [] }
+      _ = desk.receive(Report { counter, span, hits })
+    }
+  }
+
+  desk.judge(1000 * second)
+  expect chance(desk) is some(found) and (found.matches - 20.0 * 20.0 / 1000.0).abs() < 0.0001
+}

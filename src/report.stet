@@ -29,15 +29,16 @@ fn summary(desk: Desk, local: Zone) -> Text {
     }
   }
 
-  rows: List<List<Text>> = [
+  var rows: List<List<Text>> = [
     ["Began", wording.zoned_time(desk.setup.start, local)],
     ["Judged until", wording.zoned_time(desk.judged_until, local)],
     ["Live time", wording.length(found.nanos)],
     ["Silent time", "{wording.length(rates.silent_time(desk).length())}, left out of the rates"],
     ["Window", wording.length(desk.setup.window)],
-    ["Coincidences", count],
-    ["Expected by chance", by_chance],
   ]
+  if rates.time_step(desk) is some(step) { rows.push(["Time step", wording.length(step)]) }
+  rows.push(["Coincidences", count])
+  rows.push(["Expected by chance", by_chance])
   unicode.format_table(rows, [])
 }
 

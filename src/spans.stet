@@ -1,7 +1,7 @@
 // Stretches of time, and sets of them, such as all the time that one counter has reported.
 part proofs/spans
 
-import ./instants { Instant, all_time }
+import ./instants { Instant, Step, all_time }
 
 // A span includes `from`, and stops just before `to`.
 pub data Span { from: Instant, to: Instant } where from < to
@@ -94,6 +94,11 @@ pub fn Spans.gaps(self, from: Instant, to: Instant) -> Spans {
 
   if done < to { gaps.add(Span { from: done, to }) }
   gaps
+}
+
+// Returns how many multiples of `step` are in the set.
+pub fn Spans.tick_count(self, step: Step) -> Int {
+  @parts.sum(part => part.to.ceil_div(step) - part.from.ceil_div(step))
 }
 
 // Returns the total length, in nanoseconds.
