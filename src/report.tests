@@ -142,6 +142,11 @@ fn row(printed: Str, label: Str) -> Text? {
   line[label.size..].trim()
 }
 
+// Returns the number that a row begins with.
+fn count_in(printed: Str, label: Str) -> Int? {
+  (try (try row(printed, label)).words().first()).trim_suffix(",").to_int()
+}
+
 // Returns none if the figure is marked.
 fn unmarked_chance(printed: Str) -> F64? { (try row(printed, "Expected by chance")).to_float() }
 
@@ -197,5 +202,42 @@ test "the time step takes 20 hits on each required counter, and ignores optional
     ]
     step = row(report_on(lines, "top bottom --optional side"), "Time step")
     expect if count == 20 { step == "1 ms" } else { step is none }
+  })
+}
+
+test "hits that are waiting are counted, until they're judged" {
+  with_machine(() => {
+    desk = start_desk("top bottom --delay 5m", new_year)
+    load("top @1 @11 @2.0001 @5.5001 @7.25")
+    load("bottom @1 @11 @2.0003 @5.5002")
+    waiting = run_command("report run").stdout
+    expect waiting.contains("""
+      Judged until        2027-01-01 00:00:00 UTC
+      Not yet judged      5 hits, waiting for top, bottom
+      Live time           0
+      """)
+    expect row(waiting, "Coincidences") == "0"
+
+    desk.signal(:term)
+    expect desk.wait_for_exit(5s) == 0
+    _ = start_desk("top bottom --delay 1s", new_year)
+    wait(3s)
+    judged = run_command("report run").stdout
+    expect row(judged, "Not yet judged") is none and count_in(judged, "Coincidences") == 2
+    expect count_in(judged, "top") == 3 and count_in(judged, "bottom") == 2
+  })
+}
+
+test "a hit at the moment that's waited for is counted once, even if it was sent twice" {
+  with_machine(() => {
+    _ = start_desk("top bottom --optional side --delay 5m", new_year)
+    for answer in ["ok", "repeated"] { load("top @0 @10 @2.0001 @4", answer) }
+    load("bottom @0 @10 @2.0003")
+    load("side @0 @4")
+    printed = run_command("report run").stdout
+    expect row(printed, "Not yet judged") == "1 hit, waiting for side"
+    expect ["Coincidences", "top", "bottom", "side (optional)"].map(
+      label => count_in(printed, label)
+    ) == [1, 1, 1, 0]
   })
 }
