@@ -1,7 +1,11 @@
 import file_details
 import system { FileTime }
 import server/scenarios { CommandResult, main_host, run_command, wait, write_file }
+import ./instants { Instant }
+import ./merging { Report }
 import ./scenes { nine, start_desk, talk, with_machine, with_times }
+import ./setups { Setup }
+import ./spans { Span }
 
 with scenarios
 
@@ -240,4 +244,50 @@ test "a hit at the moment that's waited for is counted once, even if it was sent
       label => count_in(printed, label)
     ) == [1, 1, 1, 0]
   })
+}
+
+type Tick = Int where 0 <= it <= 12
+type Which = Size where it <= 2
+type Event = tell(counter: Which, from: Tick, length: Tick, hits: List<Tick>) | give_up_before(Tick)
+
+test "each hit that was taken is in one of Hits, Set aside and Not yet judged" (
+  events: List<Event>,
+) {
+  setup = Setup { required: ["top", "bottom"], optional: ["side"], window: 1, start: 1 }
+  var desk = Desk.new(setup), reported = Set<(Int, Int)>(), taken = List<(Int, Int)>()
+  for event in events {
+    match event {
+      :give_up_before(deadline) => desk.judge(deadline)
+      :tell(counter, from, length, offsets) => {
+        span = Span { from, to: from + length + 1 }
+        hits = offsets.map(offset => Instant(from + offset % (length + 1)))
+        for at in span.from..span.to {
+          is_new = not reported.has((counter, at))
+          if is_new and at >= desk.judged_until and hits.has(at) { taken.push((counter, at)) }
+          reported.add((counter, at))
+        }
+
+        _ = desk.receive(Report { counter, span, hits })
+        desk.judge(0)
+      }
+    }
+
+    printed = text(desk, none, Zone.new_utc())
+    var awaited = List<Text>()
+    for number, label in ["top", "bottom", "side (optional)"] {
+      cells = (row(printed, label) else panic("each counter has a row")).words()
+        .map(word => word.to_int())
+      [some(hits), _, some(set_aside), ..] = cells else panic("those are counts")
+      expect hits + set_aside == taken.count(hit => hit.0 == number and hit.1 < desk.judged_until)
+      if not reported.has((number, desk.judged_until)) { awaited.push(setup.names()[number]) }
+    }
+
+    expected: Text? = match taken.count(hit => hit.1 >= desk.judged_until) {
+      0 => none
+      1 => "1 hit, waiting for {awaited.join(", ")}"
+      count => "{count} hits, waiting for {awaited.join(", ")}"
+    }
+
+    expect row(printed, "Not yet judged") == expected
+  }
 }
