@@ -12,9 +12,6 @@
   finest counter's, so a mix counts as a kind of coarseness that isn't recognized. That does no harm
   with two counters. With two in hundredths of a second and a third in milliseconds, noise gives
   about four times what's expected. Each counter could have a step of its own.
-- **Should the report include time that's still being waited for?** Here it doesn't, so loaded
-  recordings can show no coincidences until the delay has run out. It could show them as
-  provisional, or say how many hits are waiting.
 - **Is the time around a hit that came out of order live?** Here it is, without that hit, since it
   may have been judged already. `send` could hold lines back for a moment and sort them.
 - **Should a run outlast a wrong clock?** Here a clock that's a day ahead for longer than the delay
@@ -31,6 +28,8 @@
 7. No photograph is nearer to a coincidence than the one that's listed with it.
 8. Coarse times alone don't make steady noise look like rays, within the limit that README.md gives.
 9. A run that an earlier version saved still opens, with the same coincidences.
+10. Every hit that the desk has taken is in exactly one of Hits, Set aside and Not yet judged. A late
+    hit isn't taken.
 
 ## Other rules
 - The earliest unused hit opens a window, which includes its end, and each counter puts in its first
@@ -41,8 +40,8 @@
 - The delay only runs while the desk is listening. After a start, every counter gets a whole delay,
   and a freeze of the desk uses up 0.2 s of it at most. Deadlines move on about once a second.
 - Time when the desk was off is silent, unless readers fill it in within that first delay.
-- What's still being waited for at a stop is judged by the next `serve`, and isn't in the report
-  until then.
+- What's still being waited for at a stop is judged by the next `serve`. Until then the report only
+  counts its hits, and shows nothing as provisional.
 - A run's counters, window and start can't change. Its delay can.
 - A report is refused if it ends more than the delay ahead of the desk's clock, if its line is over
   1 MiB, or if its line has no ending. The desk takes 256 connections at once.

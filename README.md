@@ -47,8 +47,9 @@ much finer than the window.
 
 To load recordings made earlier, begin the run just before them, as in
 `--since 2027-01-05T15:00:00Z`, with a `--delay` that's long enough to send them all. The desk waits
-that long at the first moment that a recording lacks, and the report stops there. So once they're
-all sent, stop the desk, and run it again for a few seconds with `--delay 1s`.
+that long at the first moment that a recording lacks, and the report shows the hits from there on as
+not yet judged. So once they're all sent, stop the desk, and run it again for a few seconds with
+`--delay 1s`.
 
 A reader can also write to the Unix socket `run/socket` itself. Each line, `NAME FROM TO HIT...`,
 says that a counter was listening from FROM until just before TO, and lists all its hits in that
@@ -71,6 +72,8 @@ Once a line is on the disk, it's answered:
 - **Live time** is when all the required counters were heard. Every rate is measured over it alone.
 - **Set aside** counts hits while a required counter was silent. **Late** counts those that arrived
   after their time was judged. Neither is in a coincidence or a rate.
+- **Not yet judged** counts the hits at or after "Judged until", if there are any, and names the
+  counters that haven't reported that moment. They're in no other figure until they're judged.
 - **Time step** is the largest of 1 s, 100 ms and so on down to 1 ns that divides the times of all
   the required counters' hits in live time. It's shown, and allowed for, once each of them has 20
   such hits, if it's at least a hundredth of the window.

@@ -20,6 +20,11 @@ pub fn Backlog.new() -> Backlog {
   Backlog {}
 }
 
+// Returns how many of the hits are that counter's.
+pub fn Backlog.count_for(self, counter: Size) -> Size {
+  @hits.unordered().count(hit => hit.counter == counter)
+}
+
 pub fn Backlog.push(edit self, hit: Hit) {
   proved require not @holds(hit.counter, hit.at)
   claim every counter: Int, at: Int {

@@ -146,6 +146,9 @@ pub fn Desk.new(setup: Setup) -> Desk {
 
 pub fn Desk.coincidences(self) -> [Coincidence] { @matcher.found }
 
+// Returns how many hits it has taken from that counter, and not yet judged.
+pub fn Desk.unjudged_hits(self, number: Size) -> Size { @unjudged.count_for(number) }
+
 // Whether the counter reported a hit at that moment in time for it to be judged, and it has been.
 pub spec fn Desk.has_judged_hit(self, number: Int, at: Int) -> Bool {
   at < @judged_until and is_heard_hit(@counters, @received, number, at)

@@ -19,6 +19,7 @@ pub fn text(desk: Desk, gallery: Gallery?, local: Zone) -> Text {
 
 fn summary(desk: Desk, local: Zone) -> Text {
   found = rates.coincidence_tally(desk)
+  silent = rates.silent_time(desk).length()
   var count = "{found.count}", by_chance = "unknown, with no live time"
   if found.per_second() is some(rate) { count.add(", or {figure(rate * 60.0)} a minute") }
 
@@ -32,14 +33,28 @@ fn summary(desk: Desk, local: Zone) -> Text {
   var rows: List<List<Text>> = [
     ["Began", wording.zoned_time(desk.setup.start, local)],
     ["Judged until", wording.zoned_time(desk.judged_until, local)],
-    ["Live time", wording.length(found.nanos)],
-    ["Silent time", "{wording.length(rates.silent_time(desk).length())}, left out of the rates"],
-    ["Window", wording.length(desk.setup.window)],
   ]
+  if not_yet_judged(desk) is some(waiting) { rows.push(["Not yet judged", waiting]) }
+  rows.push(["Live time", wording.length(found.nanos)])
+  rows.push(["Silent time", "{wording.length(silent)}, left out of the rates"])
+  rows.push(["Window", wording.length(desk.setup.window)])
   if rates.time_step(desk) is some(step) { rows.push(["Time step", wording.length(step)]) }
   rows.push(["Coincidences", count])
   rows.push(["Expected by chance", by_chance])
   unicode.format_table(rows, [])
+}
+
+// Returns none if no hits are waiting.
+fn not_yet_judged(desk: Desk) -> Text? {
+  var hits = 0, awaited = List<Text>()
+  for number, name in desk.setup.names() {
+    hits += desk.unjudged_hits(number)
+    if not desk.counters[number].reported.has(desk.judged_until) { awaited.push(name) }
+  }
+
+  if hits == 0 { return none }
+  noun = if hits == 1 { "hit" } else { "hits" }
+  "{hits} {noun}, waiting for {awaited.join(", ")}"
 }
 
 fn counter_table(desk: Desk, local: Zone) -> Text {
