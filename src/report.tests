@@ -9,13 +9,27 @@ import ./spans { Span }
 
 with scenarios
 
-fn add_photo(name: Str, seconds_after_nine: Int) {
-  write_file("photos/{name}", "a picture")
-  taken = FileTime.from_seconds(nine + seconds_after_nine)
+fn add_file(path: Str, modified: Moment) {
+  write_file(path, "a picture")
+  time = FileTime.of(modified)
   expect main_host().run_function(() => {
-    file_details.set_times("photos/{name}", taken, taken) catch _ { return false }
+    file_details.set_times(system.any_path(path), time, time) catch _ { return false }
     true
   })
+}
+
+fn add_link(path: Str, target: Str) {
+  expect main_host().run_function(() => {
+    file_details.make_symlink(system.any_path(target), system.any_path(path)) catch _ {
+      return false
+    }
+
+    true
+  })
+}
+
+fn add_photo(name: Str, seconds_after_nine: Int) {
+  add_file("photos/{name}", Moment.from_seconds(nine + seconds_after_nine))
 }
 
 // About a minute in which bottom is silent for 10 s, and its report of that time comes too late.
@@ -290,4 +304,19 @@ test "each hit that was taken is in one of Hits, Set aside and Not yet judged" (
 
     expect row(printed, "Not yet judged") == expected
   }
+}
+
+test "a link to a picture is a photograph, and a broken one is named" {
+  with_machine(() => {
+    _ = report_on(["top @0 @10 @2.0001", "bottom @0 @10 @2.0003"])
+    add_file("photos/b.jpg", Moment.from_seconds(new_year + 9))
+    add_file("camera/1.jpg", Moment.from_seconds(new_year + 3) + 100us)
+    add_link("photos/a.jpg", "../camera/1.jpg")
+    add_link("photos/c.jpg", "../camera/gone.jpg")
+
+    CommandResult { exit_code, stdout, stderr } = run_command("report run --photos photos")
+    expect row(stdout, "a.jpg") == "1 s after #1  top+bottom"
+    expect stdout.ends_with("  a.jpg, 1 s after\n")
+    expect stderr == "desk: left out the link c.jpg: no such file or folder\n" and exit_code == 0
+  })
 }
