@@ -320,3 +320,61 @@ test "a link to a picture is a photograph, and a broken one is named" {
     expect stderr == "desk: left out the link c.jpg: no such file or folder\n" and exit_code == 0
   })
 }
+
+// What an entry in the folder of photographs is. A link's target is relative to that folder.
+table Entry         | target: Str?         | is_file: Bool {
+  plain             | none                 | true
+  link_inside       | ".original"          | true
+  link_outside      | "../camera/raw data" | true
+  absolute_link     | "/tmp/original"      | true
+  link_to_link      | "../camera/latest"   | true
+  broken_link       | "../camera/gone.jpg" | false
+  link_to_folder    | "../camera"          | false
+  link_to_device    | "/dev/null"          | false
+  link_through_file | ".original/a.jpg"    | false
+  link_to_loop      | "../camera/loop"     | false
+}
+
+table FileName | text: Str | is_photo: Bool {
+  lower        | "a.jpg"   | true
+  upper        | "B.PNG"   | true
+  spaced       | "c d.jpg" | true
+  hidden       | ".e.jpg"  | false
+  notes        | "f.txt"   | false
+}
+
+test "links give the report that copies would, and each one that's left out is named" (
+  entries: Map<FileName, Entry>,
+) {
+  with_machine(() => {
+    _ = report_on(["top @0 @10 @2", "bottom @0 @10 @2"])
+    after = Moment.from_seconds(new_year + 2)
+    for folder in ["photos", "copies"] { add_file("{folder}/.original", after + 100ms) }
+    add_file("camera/raw data", after + 200ms)
+    add_file("/tmp/original", after + 300ms)
+    add_file("camera/last.jpg", after + 400ms)
+    add_link("camera/latest", "last.jpg")
+    add_link("camera/loop", "loop")
+
+    var left_out = List<Text>()
+    for name, entry in entries {
+      taken = after + Int(entry) * 100ms
+      if entry.target is some(target) {
+        add_link("photos/{name.text}", target)
+      } else {
+        add_file("photos/{name.text}", taken)
+      }
+
+      if entry.is_file {
+        add_file("copies/{name.text}", taken)
+      } else if name.is_photo {
+        left_out.push(name.text)
+      }
+    }
+
+    linked = run_command("report run --photos photos")
+    expect linked.stdout == run_command("report run --photos copies").stdout
+    expect linked.exit_code == 0 and linked.stderr.count("\n") == left_out.size
+    for name in left_out { expect linked.stderr.count(name) == 1 }
+  })
+}
