@@ -65,6 +65,7 @@
 - Lines that are far out of order are slow in bulk. Shuffled, a day of one-second lines takes 2 s to
   load and to report on, and a week takes two minutes.
 - A journal that has been cut short reads as a run that stopped earlier.
-- Photographs are the folder's own regular files with a picture's extension, apart from hidden ones.
-  Links aren't followed. Of two that are equally near, the later is listed.
+- A photograph's name has a picture's extension, and isn't hidden. For a link that's the link's own
+  name, and it may lead anywhere on the machine. One that's left out doesn't change the exit code.
+- Of two photographs that are equally near, the later is listed.
 - Times are shown in the machine's time zone.

@@ -4,5 +4,7 @@ stet 55 sha384:26ddffcae810c9e652173bd82c143449b901fbec22662ef3d37be99e9c436ea6b
 limits src/main.stet
   may listen on $1
   may edit $1
-  may read $--photos, /etc/localtime, /usr/share/zoneinfo
+  // A linked photograph may be anywhere. Only its kind and its time are looked at.
+  may read $--photos including /, /etc/localtime, /usr/share/zoneinfo
   may connect to $1
+  only src/photos may use system.Path.any_links

@@ -18,12 +18,40 @@ pub fn Album.new(photos: [Photo]) -> Album {
 }
 
 // A photograph was taken when its file was last modified, less how far the camera's clock is ahead.
+// A link has its own name, and the time of the file that it leads to.
 pub fn read_album(folder: Path, camera_ahead: Duration) -> Album {
-  entries = io.list(folder).filter(entry => entry.stat.kind is :file and is_photo(entry.name))
-  Album.new(entries.map(entry => Photo {
-    name: entry.name,
-    taken: entry.stat.modified.moment() - camera_ahead,
-  }))
+  // A link may lead anywhere, so no file is opened.
+  claim never uses files except [io.list, io.stat]
+
+  var photos = List<Photo>()
+  for entry in io.list(folder) {
+    if not is_photo(entry.name) { continue }
+    stat = if entry.stat.kind is :link {
+      linked_file(folder, entry.name) catch e {
+        Log.line("desk: left out the link {e}")
+        continue
+      }
+    } else {
+      entry.stat
+    }
+
+    if stat.kind is :file {
+      photos.push(Photo { name: entry.name, taken: stat.modified.moment() - camera_ahead })
+    }
+  }
+
+  Album.new(photos)
+}
+
+// Fails unless the link leads to a regular file.
+fn linked_file(folder: Path, name: Str) -> io.Stat {
+  link: Path = "{folder}/{name}"
+  stat = io.stat(link.any_links()) else fail io.error(link, :missing)
+  match stat.kind {
+    :file => stat
+    :folder => fail io.error(link, :is_folder)
+    else => fail io.error(link, :not_file)
+  }
 }
 
 fn is_photo(name: Str) -> Bool {

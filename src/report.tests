@@ -317,7 +317,8 @@ test "a link to a picture is a photograph, and a broken one is named" {
     CommandResult { exit_code, stdout, stderr } = run_command("report run --photos photos")
     expect row(stdout, "a.jpg") == "1 s after #1  top+bottom"
     expect stdout.ends_with("  a.jpg, 1 s after\n")
-    expect stderr == "desk: left out the link c.jpg: no such file or folder\n" and exit_code == 0
+    expect stderr == "desk: left out the link \"photos/c.jpg\": no such file or folder\n"
+      and exit_code == 0
   })
 }
 

@@ -16,9 +16,13 @@ for name, own_offset in [("top", 10), ("bottom", 30), ("side", 50)]:
         print("alive", start + 86_400, file=out)
 
 os.mkdir("photos")
+os.mkdir("links")
 for n in range(20_000):
     open(f"photos/{n}.jpg", "w").close()
     os.utime(f"photos/{n}.jpg", (0, start + 4 * n + 0.25))
+    os.symlink(f"../photos/{n}.jpg", f"links/{n}.jpg")
+
+os.symlink("../photos/gone.jpg", "links/broken.jpg")
 END
 
 "$PROGRAM" serve run top bottom --optional side --since 2023-11-14T22:13:20Z --delay 1h > listed &
@@ -31,6 +35,11 @@ grep -q '^Live time  *24 h 0 min$' report
 grep -q '^Coincidences  *86400, or 60.0 a minute$' report
 grep -q '^top  *864000  *10.0  *0  *0 ' report
 test "$(grep -c 'top+bottom+side.*jpg' report)" = 86400
+
+# Links to the same photographs give the same report.
+"$PROGRAM" report run --photos links > linked 2> left_out
+cmp report linked
+echo 'desk: left out the link "links/broken.jpg": no such file or folder' | cmp - left_out
 
 python3 - <<'END'
 import socket
