@@ -130,6 +130,10 @@ has the main ones, and src/rule.stet has the rule for a coincidence.
 - A counter's rate is worked out from just its hits in live time, each counted once, and from the
   length of the live time when it was heard. Its other judged hits are counted as set aside. The
   rate of coincidences is from their number and the length of the live time.
+- A counter's hits in live time, those set aside and those not yet judged add up to the hits that
+  the desk has taken from it. The last are just the ones at or after "Judged until".
+- The time step is the largest that divides the times of the required counters' hits in live time.
+  There is one just when each of them has 20 such hits, and it's at least a hundredth of the window.
 
 **Photographs,** of those that were found
 - None is nearer to a time than the one that's chosen for it.
@@ -146,10 +150,11 @@ has the main ones, and src/rule.stet has the rule for a coincidence.
   short of the "or fewer" mark, and with shorter runs beyond it. With a time step, it's compared
   with up to ten hours of rounded noise, and with the exact average for two to ten counters and
   windows of up to five steps.
+- Adding up the counters' hits that aren't yet judged, and naming the counters that they wait for.
 - That deadlines do come, and that the delay only runs while the desk is listening.
 - Reading lines, all of `send` and `fake`, and that each answer goes to the line that it's for.
-- Finding photographs and their times, cutting the list to `--best`, and all the text that's
-  printed.
+- Finding photographs and their times, following links, cutting the list to `--best`, and all the
+  text that's printed.
 - That a reopened run is the same as one that never stopped, and that answered reports outlast
   kills, power cuts and a failing disk, in simulation. test/run.sh also freezes and kills the real
   daemon, test/load.sh gives it a day's hits, and test/output.sh leaves its output unread.

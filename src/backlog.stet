@@ -1,6 +1,6 @@
 // The hits that have been heard and not yet judged. They go in in any order, and come out in order
 // of time.
-import ./instants { Instant }
+import ./instants { Instant, all_time }
 
 pub data Hit { at: Instant, counter: Size }
 
@@ -22,7 +22,33 @@ pub fn Backlog.new() -> Backlog {
 
 // Returns how many of the hits are that counter's.
 pub fn Backlog.count_for(self, counter: Size) -> Size {
+  claim result == all_time().count(at => @holds(counter, at))
+
+  proof each_counts_once(@hits.items(), counter)
   @hits.unordered().count(hit => hit.counter == counter)
+}
+
+proof fn each_counts_once(hits: [Hit], counter: Int) {
+  require every hit: Hit { hits.count_of(hit) <= 1 }
+  claim hits.count(hit => hit.counter == counter)
+    == all_time().count(at => any hit in hits { hit.counter == counter and hit.at == at })
+
+  if hits.last() is some(last) {
+    earlier = hits[..hits.size - 1]
+    prove every hit: Hit { earlier.count_of(hit) <= 1 } by { count_of_last(hits, hit) }
+    prove not earlier.has(last) by {
+      count_of_last(hits, last)
+      count_of_positive(earlier, last)
+    }
+
+    each_counts_once(earlier, counter)
+    count_differs_at(
+      all_time(),
+      last.at,
+      at => any hit in earlier { hit.counter == counter and hit.at == at },
+      at => any hit in hits { hit.counter == counter and hit.at == at },
+    )
+  }
 }
 
 pub fn Backlog.push(edit self, hit: Hit) {

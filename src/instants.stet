@@ -12,6 +12,12 @@ pub type Step = Int
 
 // Returns the largest step, up to `step`, that divides the time.
 pub fn refine(step: Step, at: Instant) -> Step {
+  claim result <= step and at % result == 0
+  claim result == step or at % (10 * result) != 0
+  claim every other: Int {
+    if other % step == 0 { other % result == 0 }
+  }
+
   var finer = step
   while at % finer != 0 { finer /= 10 }
   finer

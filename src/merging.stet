@@ -97,6 +97,16 @@ pub type Desk {
     @counters[number].live_hits == hit_count(@matcher.added, number)
       and @counters[number].idle_hits == hit_count(@set_aside, number)
   }
+  claim is_largest_step(@step, @matcher.added, @setup.required.size)
+
+// Whether it's the largest step that divides the time of each of the required counters' hits.
+pub spec fn is_largest_step(step: Step, hits: SpecSet<(Int, Int)>, required: Int) -> Bool {
+  (every number in 0..required, at: Int {
+    if hits.has((number, at)) { at % step == 0 }
+  })
+    and (step == second
+      or any number in 0..required, at: Int { hits.has((number, at)) and at % (10 * step) != 0 })
+}
 
 // Whether every required counter was heard at that moment.
 pub spec fn is_live(counters: [Counter], setup: Setup, at: Int) -> Bool {
@@ -147,7 +157,18 @@ pub fn Desk.new(setup: Setup) -> Desk {
 pub fn Desk.coincidences(self) -> [Coincidence] { @matcher.found }
 
 // Returns how many hits it has taken from that counter, and not yet judged.
-pub fn Desk.unjudged_hits(self, number: Size) -> Size { @unjudged.count_for(number) }
+pub fn Desk.unjudged_hits(self, number: Size) -> Size {
+  require number < @counters.size
+  claim result == all_time()
+    .count(at => at >= @judged_until and is_heard_hit(@counters, @received, number, at))
+
+  // Each hit that it has taken is counted once: in live time, set aside, or here.
+  claim @counters[number].live_hits + @counters[number].idle_hits + result
+    == all_time().count(at => is_heard_hit(@counters, @received, number, at))
+
+  proof counts_are_exact(self, number)
+  @unjudged.count_for(number)
+}
 
 // Whether the counter reported a hit at that moment in time for it to be judged, and it has been.
 pub spec fn Desk.has_judged_hit(self, number: Int, at: Int) -> Bool {
@@ -349,6 +370,8 @@ pub fn Desk.judge(edit self, deadline: Instant) {
       @counters[number].live_hits == hit_count(@matcher.added, number)
         and @counters[number].idle_hits == hit_count(@set_aside, number)
     }
+
+    invariant is_largest_step(@step, @matcher.added, @setup.required.size)
 
     if @counters[..@setup.required.size].all(counter => counter.heard.has(hit.at)) {
       proof one_more_hit(@matcher.added, hit.counter, hit.at)

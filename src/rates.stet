@@ -95,6 +95,18 @@ pub fn hit_rate(desk: Desk, number: Size) -> F64? { hit_tally(desk, number).per_
 
 // Returns the step in the required counters' times, if chance has to allow for it.
 pub fn time_step(desk: Desk) -> Step? {
+  claim if result is some(step) {
+    merging.is_largest_step(step, desk.live_hits(), desk.setup.required.size)
+  }
+
+  claim every step: Step {
+    if merging.is_largest_step(step, desk.live_hits(), desk.setup.required.size) {
+      (result == step)
+        == (100 * step >= desk.setup.window
+          and every number in 0..desk.setup.required.size { desk.counters[number].live_hits >= 20 })
+    }
+  }
+
   required = desk.counters[..desk.setup.required.size]
   if required.any(counter => counter.live_hits < fewest_hits_for_step) { return none }
   if desk.step * most_steps_in_window < desk.setup.window { none } else { desk.step }
