@@ -35,11 +35,6 @@ proof fn each_counts_once(hits: [Hit], counter: Int) {
 
   if hits.last() is some(last) {
     earlier = hits[..hits.size - 1]
-    prove every hit: Hit { earlier.count_of(hit) <= 1 } by { count_of_last(hits, hit) }
-    prove not earlier.has(last) by {
-      count_of_last(hits, last)
-      count_of_positive(earlier, last)
-    }
 
     each_counts_once(earlier, counter)
     count_differs_at(
