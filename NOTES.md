@@ -1,21 +1,10 @@
 # Notes
 
 ## Open questions
-- **Which counters make a coincidence?** SPEC.md says "several", and speaks of required counters.
-  Here a coincidence needs a hit on every required counter, and optional counters join it if they
-  fired too. There's no "any two of three".
-- **When was a photograph taken?** Here it's the file's modification time. EXIF isn't read.
-- **What if two reports of one counter contradict each other?** SPEC.md says that arrival order
-  never matters. Here the first stands, so it does matter then. To avoid that, every moment would
-  have to wait out the whole delay.
 - **Do the required counters all round their times alike?** A run has one time step, which is the
   finest counter's, so a mix counts as a kind of coarseness that isn't recognized. That does no harm
   with two counters. With two in hundredths of a second and a third in milliseconds, noise gives
   about four times what's expected. Each counter could have a step of its own.
-- **Is the time around a hit that came out of order live?** Here it is, without that hit, since it
-  may have been judged already. `send` could hold lines back for a moment and sort them.
-- **Should a run outlast a wrong clock?** Here a clock that's a day ahead for longer than the delay
-  makes the next day's reports late. The desk could stop when its clock jumps.
 
 ## What must always hold
 1. No hit is counted in two coincidences.
@@ -32,11 +21,13 @@
     hit isn't taken.
 
 ## Other rules
+- A coincidence needs every required counter. There's no "any two of three".
 - The earliest unused hit opens a window, which includes its end, and each counter puts in its first
   unused hit. If a required counter has none, only the opening hit is dropped.
 - The same time given twice for one counter is one hit.
-- If two reports of one counter overlap, the first to arrive stands for that time. So each counter
-  needs a single reader.
+- If two reports of one counter overlap, the first to arrive stands for that time, even if they
+  contradict each other. The reader is told `repeated`, unless `late` or `early` applies too. So each
+  counter needs a single reader.
 - The delay only runs while the desk is listening. After a start, every counter gets a whole delay,
   and a freeze of the desk uses up 0.2 s of it at most. Deadlines move on about once a second.
 - Time when the desk was off is silent, unless readers fill it in within that first delay.
@@ -45,8 +36,9 @@
 - A run's counters, window and start can't change. Its delay can.
 - A report is refused if it ends more than the delay ahead of the desk's clock, if its line is over
   1 MiB, or if its line has no ending. The desk takes 256 connections at once.
-- If the clock is put back, nothing new is used until it has passed the judged time again. After a
-  large correction, begin a new run.
+- If the clock is put back, nothing new is used until it has passed the judged time again. So a
+  clock that's a day ahead for longer than the delay makes the next day's reports late. After a badly
+  wrong clock, begin a new run.
 - If the journal can't be written, `serve` exits with 1 and answers nothing that it hasn't saved.
   A signal stops it with 0, or with 101 if a paused terminal has taken only part of a line.
 - The desk doesn't wait for its output to be read. Coincidences are kept until it is, or until 5 s
@@ -55,8 +47,8 @@
 - A `report` that runs while the daemon is writing may show a round that a power cut then loses.
 - A folder that `serve` creates is private to its user. Whoever can open the socket is trusted.
 - `send` vouches for the time between two lines, unless they're more than `--max-gap` apart or a
-  line between them can't be read. It skips a hit that's up to `--max-gap` earlier than the line
-  before, and starts afresh from one that's earlier still.
+  line between them can't be read. It skips and logs a hit that's up to `--max-gap` earlier than the
+  line before, and that hit's time stays live. It starts afresh from one that's earlier still.
 - `send` exits with 1 if any of its input wasn't used, or it couldn't reach the desk for
   `--retry-for`. But if a desk took a report and stopped without answering, `send` takes `repeated`
   for that report to mean that it was saved.
@@ -65,6 +57,7 @@
 - Lines that are far out of order are slow in bulk. Shuffled, a day of one-second lines takes 2 s to
   load and to report on, and a week takes two minutes.
 - A journal that has been cut short reads as a run that stopped earlier.
+- A photograph's time is its modification time. EXIF isn't read.
 - A photograph's name has a picture's extension, and isn't hidden. For a link that's the link's own
   name, and it may lead anywhere on the machine. One that's left out doesn't change the exit code.
 - Of two photographs that are equally near, the later is listed.
