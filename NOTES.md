@@ -17,8 +17,8 @@
 7. No photograph is nearer to a coincidence than the one that's listed with it.
 8. Coarse times alone don't make steady noise look like rays, within the limit that README.md gives.
 9. A run that an earlier version saved still opens, with the same coincidences.
-10. Every hit that the desk has taken is in exactly one of Hits, Set aside and Not yet judged. A late
-    hit isn't taken.
+10. Every hit that the desk has taken is in exactly one of Hits, Set aside and Not yet judged. A
+    late hit isn't taken.
 
 ## Other rules
 - A coincidence needs every required counter. There's no "any two of three".
@@ -26,8 +26,8 @@
   unused hit. If a required counter has none, only the opening hit is dropped.
 - The same time given twice for one counter is one hit.
 - If two reports of one counter overlap, the first to arrive stands for that time, even if they
-  contradict each other. The reader is told `repeated`, unless `late` or `early` applies too. So each
-  counter needs a single reader.
+  contradict each other. The reader is told `repeated`, unless `late` or `early` applies too. So
+  each counter needs a single reader.
 - The delay only runs while the desk is listening. After a start, every counter gets a whole delay,
   and a freeze of the desk uses up 0.2 s of it at most. Deadlines move on about once a second.
 - Time when the desk was off is silent, unless readers fill it in within that first delay.
@@ -37,8 +37,8 @@
 - A report is refused if it ends more than the delay ahead of the desk's clock, if its line is over
   1 MiB, or if its line has no ending. The desk takes 256 connections at once.
 - If the clock is put back, nothing new is used until it has passed the judged time again. So a
-  clock that's a day ahead for longer than the delay makes the next day's reports late. After a badly
-  wrong clock, begin a new run.
+  clock that's a day ahead for longer than the delay makes the next day's reports late. After a
+  badly wrong clock, begin a new run.
 - If the journal can't be written, `serve` exits with 1 and answers nothing that it hasn't saved.
   A signal stops it with 0, or with 101 if a paused terminal has taken only part of a line.
 - The desk doesn't wait for its output to be read. Coincidences are kept until it is, or until 5 s

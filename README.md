@@ -86,9 +86,9 @@ Once a line is on the disk, it's answered:
   the average.
 - **Best photographs** were taken within `--track-life` after a coincidence. Those with more
   counters come first, and then those taken sooner. A photograph's time is its file's modification
-  time, so copy with `cp -p`, and correct the camera's clock with `--camera-ahead`. A symbolic link to
-  a regular file counts, with the link's name and that file's time. One that leads to nothing that
-  can be examined, or to something else, is left out and named on standard error.
+  time, so copy with `cp -p`, and correct the camera's clock with `--camera-ahead`. A symbolic link
+  to a regular file counts, with the link's name and that file's time. One that leads to nothing
+  that can be examined, or to something else, is left out and named on standard error.
 
 A day of three counters at 10 hits a second takes about 20 MB of disk, and a second to report on.
 
