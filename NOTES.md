@@ -1,10 +1,7 @@
 # Notes
 
 ## Open questions
-- **Do the required counters all round their times alike?** A run has one time step, which is the
-  finest counter's, so a mix counts as a kind of coarseness that isn't recognized. That does no harm
-  with two counters. With two in hundredths of a second and a third in milliseconds, noise gives
-  about four times what's expected. Each counter could have a step of its own.
+None.
 
 ## What must always hold
 1. No hit is counted in two coincidences.
@@ -18,7 +15,11 @@
 8. Coarse times alone don't make steady noise look like rays, within the limit that README.md gives.
 9. A run that an earlier version saved still opens, with the same coincidences.
 10. Every hit that the desk has taken is in exactly one of Hits, Set aside and Not yet judged. A
-    late hit isn't taken.
+    late hit isn't taken. That holds when a run is judged again, too.
+11. A run that's judged again has exactly the coincidences that a desk with that window would find
+    from what was taken, corrected, up to "Judged until".
+12. Looking never changes a run. With no corrections and the run's own window, the report is the
+    plain one.
 
 ## Other rules
 - A coincidence needs every required counter. There's no "any two of three".
@@ -33,7 +34,8 @@
 - Time when the desk was off is silent, unless readers fill it in within that first delay.
 - What's still being waited for at a stop is judged by the next `serve`. Until then the report only
   counts its hits, and shows nothing as provisional.
-- A run's counters, window and start can't change. Its delay can.
+- A run's counters, window and start can't change. Its delay can. `report` and `timing` may look at
+  it with another window.
 - A report is refused if it ends more than the delay ahead of the desk's clock, if its line is over
   1 MiB, or if its line has no ending. The desk takes 256 connections at once.
 - If the clock is put back, nothing new is used until it has passed the judged time again. So a
@@ -62,3 +64,12 @@
   name, and it may lead anywhere on the machine. One that's left out doesn't change the exit code.
 - Of two photographs that are equally near, the later is listed.
 - Times are shown in the machine's time zone.
+- An optional counter's correction moves "Judged until" back, as a required one's does.
+- "Reported until" is corrected too, even to before "Began".
+- What a counter reported from before the run began wasn't taken, so no correction brings it in.
+- The time step that widens the rows of `timing` is the one that `report` shows with the same
+  options, corrections included.
+- The stretch that those rows cover runs from 20.5 widths before a hit until just before 20.5 widths
+  after it.
+- Corrections, windows, rows and peaks are shown rounded toward zero, like other lengths of time.
+  Only the suggestion is exact, and it's given even if it's a value that `--ahead` would refuse.
