@@ -5,6 +5,7 @@ import error
 import server/wal
 import ./instants { Instant }
 import ./merging { Desk, Receipt, Report }
+import ./recording { Recording }
 import ./setups { Setup }
 
 const log_name = "journal"
@@ -71,6 +72,19 @@ pub fn read_run(folder: Path) -> Desk {
   var replayed: Desk? = none
   wal.read(folder, log_name, record => replay(edit replayed, record))
   replayed else fail error.other("the run hasn't begun")
+}
+
+// Does the same, and keeps the run's hits.
+pub fn read_recording(folder: Path) -> Recording {
+  var replayed: Desk? = none, reports = List<Report>()
+  wal.read(folder, log_name, record => {
+    if not replay(edit replayed, record) { return false }
+    if bytes.try_decode<Record>(record) is some(:round(round)) { reports.append(round.reports) }
+    true
+  })
+
+  desk = replayed else fail error.other("the run hasn't begun")
+  Recording.new(desk, reports)
 }
 
 spec fn meet_deadline(reports: [Report], desk: Desk) -> Bool {

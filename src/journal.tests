@@ -19,6 +19,9 @@ test "a replay gives the same desk, with the same late hits" {
   expect desk.setup == setup and desk.judged_until == 100
   expect desk.counters == journal.desk.counters and desk.counters[1].late_hits == 1
   expect desk.coincidences() == journal.desk.coincidences() and desk.coincidences().size == 1
+
+  recording = read_recording("run")
+  expect recording.desk.counters == desk.counters and recording.hits == [[20, 70], [70]]
 }
 
 // Its reports may overlap, contradict each other or be late.
