@@ -15,6 +15,7 @@ import ./printer
 import ./report { Gallery }
 import ./sender
 import ./setups { Name, Setup }
+import ./views
 
 // Finds the moments when several particle counters fired at once.
 type Command =
@@ -140,7 +141,7 @@ fn print_report(folder: Path, options: Report) {
     gallery = Gallery { album, track_life: options.track_life, best_count: options.best }
   }
 
-  text = report.text(desk, gallery, zone.local(system.time_zone()))
+  text = report.text(views.as_judged(desk), gallery, zone.local(system.time_zone()))
   io.with_stdout(add => add(text))
 }
 

@@ -5,19 +5,22 @@ import ./instants
 import ./merging { Desk }
 import ./photos { Album, Photo }
 import ./rates
+import ./views { View }
 import ./wording
 
 pub data Gallery { album: Album, track_life: Duration, best_count: Size }
 
-pub fn text(desk: Desk, gallery: Gallery?, local: Zone) -> Text {
-  var sections: List<Text> = [summary(desk, local), counter_table(desk, local)]
+pub fn text(view: View, gallery: Gallery?, local: Zone) -> Text {
+  desk = view.desk
+  var sections: List<Text> = [summary(view, local), counter_table(view, local)]
   if gallery is some(given) { sections.push(best_photos(desk, given)) }
   if not rates.silent_time(desk).parts.is_empty() { sections.push(silences(desk, local)) }
   if not desk.coincidences().is_empty() { sections.push(coincidence_table(desk, gallery, local)) }
   sections.join("\n")
 }
 
-fn summary(desk: Desk, local: Zone) -> Text {
+fn summary(view: View, local: Zone) -> Text {
+  desk = view.desk
   found = rates.coincidence_tally(desk)
   silent = rates.silent_time(desk).length()
   var count = "{found.count}", by_chance = "unknown, with no live time"
@@ -34,7 +37,7 @@ fn summary(desk: Desk, local: Zone) -> Text {
     ["Began", wording.zoned_time(desk.setup.start, local)],
     ["Judged until", wording.zoned_time(desk.judged_until, local)],
   ]
-  if not_yet_judged(desk) is some(waiting) { rows.push(["Not yet judged", waiting]) }
+  if not_yet_judged(view) is some(waiting) { rows.push(["Not yet judged", waiting]) }
   rows.push(["Live time", wording.length(found.nanos)])
   rows.push(["Silent time", "{wording.length(silent)}, left out of the rates"])
   rows.push(["Window", wording.length(desk.setup.window)])
@@ -45,11 +48,11 @@ fn summary(desk: Desk, local: Zone) -> Text {
 }
 
 // Returns none if no hits are waiting.
-fn not_yet_judged(desk: Desk) -> Text? {
+fn not_yet_judged(view: View) -> Text? {
   var hits = 0, awaited = List<Text>()
-  for number, name in desk.setup.names() {
-    hits += desk.unjudged_hits(number)
-    if not desk.counters[number].reported.has(desk.judged_until) { awaited.push(name) }
+  for number, name in view.desk.setup.names() {
+    hits += view.accounts[number].unjudged
+    if view.accounts[number].is_awaited { awaited.push(name) }
   }
 
   if hits == 0 { return none }
@@ -57,20 +60,22 @@ fn not_yet_judged(desk: Desk) -> Text? {
   "{hits} {noun}, waiting for {awaited.join(", ")}"
 }
 
-fn counter_table(desk: Desk, local: Zone) -> Text {
+fn counter_table(view: View, local: Zone) -> Text {
+  desk = view.desk
   var rows: List<List<Text>> = [
     ["Counter", "Hits", "Per second", "Set aside", "Late", "Silent for", "Reported until"],
   ]
   for number, name in desk.setup.names() {
     counter = desk.counters[number]
+    account = view.accounts[number]
     rows.push([
       if number < desk.setup.required.size { name } else { "{name} (optional)" },
       "{counter.live_hits}",
       rates.hit_rate(desk, number).map(rate => figure(rate)) else "-",
-      "{counter.idle_hits}",
-      "{counter.late_hits}",
+      "{account.set_aside}",
+      "{account.late}",
       wording.length(counter.heard.gaps(desk.setup.start, desk.judged_until).length()),
-      counter.reported.parts.last().map(span => wording.time(span.to, local)) else "never",
+      account.reported_until.map(at => wording.time(at, local)) else "never",
     ])
   }
 
