@@ -43,7 +43,8 @@ pub fn format(at: Instant) -> Text { "{at / second}.{(at % second).zero_pad(9)}"
 
 pub fn from_moment(moment: Moment) -> Instant? { Instant.of(try moment.micros().checked_mul(1000)) }
 
-pub fn to_moment(at: Instant) -> Moment { Moment.epoch() + (at / 1000) * 1us }
+// A corrected time may be before 1970, so this takes any Int.
+pub fn to_moment(at: Int) -> Moment { Moment.epoch() + at.floor_div(1000) * 1us }
 
 // Panics if the system's clock is before 1970 or after 2255.
 pub fn now() -> Instant {

@@ -6,22 +6,24 @@ import sockets
 import system
 import time { NanoDuration }
 import zone
+import ./corrections
 import ./daemon
 import ./fake
 import ./instants
 import ./journal { Journal }
 import ./photos
 import ./printer
+import ./recording { Recording }
 import ./report { Gallery }
 import ./sender
 import ./setups { Name, Setup }
-import ./views
+import ./views { View }
 
 // Finds the moments when several particle counters fired at once.
 type Command =
   | serve(run: cli.File, counters: Required, Serve)  // collect reports, and judge them
   | send(run: cli.File, counter: Name, Send)         // send a counter's hits from standard input
-  | report(run: cli.File, Report)                    // list coincidences, rates and photographs
+  | report(run: cli.File, Judging, Report)           // list coincidences, rates and photographs
   | fake(counter: Name, Fake)                        // print made-up hits, to pipe into send
 
 Command is cli.Cli
@@ -50,6 +52,16 @@ data Send {
 Send is cli.Cli {
   max_gap as "--max-gap DURATION"
   retry_for as "--retry-for DURATION"
+}
+
+data Judging {
+  window: Window?,           // judge the run again with this window
+  ahead: List<cli.AnyText>,  // take this much off all of that counter's times
+}
+
+Judging is cli.Cli {
+  window as "--window DURATION"
+  ahead as "--ahead NAME=DURATION"
 }
 
 data Report {
@@ -130,9 +142,28 @@ fn arguments_for(setup: Setup) -> Text {
   "{text} --window {NanoDuration { ns: setup.window }} --since {instants.to_moment(setup.start)}"
 }
 
-fn print_report(folder: Path, options: Report) {
-  desk = journal.read_run(folder) catch error.Error { cause: :missing, .. } {
+fn read_from<T>(folder: Path, read: fn() -> T fails error.Error) -> T {
+  read() catch error.Error { cause: :missing, .. } {
     fail error.other("there's no run in {folder}")
+  }
+}
+
+fn judge_again(folder: Path, judging: Judging) -> (Recording, View) {
+  given = judging.ahead.map(each => corrections.parse(each.text()))
+  recording = read_from(folder, () => journal.read_recording(folder))
+  window = judging.window?.ns else recording.desk.setup.window
+  ahead = corrections.for_counters(given, recording.desk.setup)
+  corrections.check_step(recording.desk, window, ahead)
+  view = views.judged_again(recording, window, ahead)
+  (recording, view)
+}
+
+fn print_report(folder: Path, judging: Judging, options: Report) {
+  // The plain report has no need to keep the hits, or to judge them twice.
+  view = if judging.window is none and judging.ahead.is_empty() {
+    views.as_judged(read_from(folder, () => journal.read_run(folder)))
+  } else {
+    judge_again(folder, judging).1
   }
 
   var gallery: Gallery? = none
@@ -141,14 +172,14 @@ fn print_report(folder: Path, options: Report) {
     gallery = Gallery { album, track_life: options.track_life, best_count: options.best }
   }
 
-  text = report.text(views.as_judged(desk), gallery, zone.local(system.time_zone()))
+  text = report.text(view, gallery, zone.local(system.time_zone()))
   io.with_stdout(add => add(text))
 }
 
 fn dispatch() -> u8 {
   match cli.read<Command>("desk") {
     :serve(run, counters, options) => serve(run.path(), counters, options)
-    :report(run, options) => print_report(run.path(), options)
+    :report(run, judging, options) => print_report(run.path(), judging, options)
     :fake(name, Fake { rays, noise, seed, lag, stall, length }) => {
       fake.run(fake.Counter { name, seed, rays, noise }, lag, stall, length)
     }
@@ -164,6 +195,7 @@ fn main() -> u8 {
   dispatch() catch failure {
     match failure {
       cli.Error(e) => cli.report(e)
+      corrections.Refusal(e) => io.report(2, "desk: {system.unquoted_line(e.reason())}")
       error.Error(e) => io.report(1, "desk: {e.detail()}")
       zone.UnknownZone(e) => io.report(1, "desk: {system.unquoted_line(e.text())}")
       io.Error(e) => io.report(1, "desk: {e}")

@@ -1,6 +1,7 @@
 // Live time, silent time, and the rates that are measured over the live time alone.
 import ./instants { Step, all_time, second }
 import ./merging { Desk, is_live }
+import ./setups { Window }
 import ./spans { Span, Spans }
 
 // Above this many hits in an average window, so many hits compete for partners that there's only an
@@ -94,7 +95,10 @@ pub fn Tally.per_second(self) -> F64? {
 pub fn hit_rate(desk: Desk, number: Size) -> F64? { hit_tally(desk, number).per_second() }
 
 // Returns the step in the required counters' times, if chance has to allow for it.
-pub fn time_step(desk: Desk) -> Step? {
+pub fn time_step(desk: Desk) -> Step? { time_step_for(desk, desk.setup.window) }
+
+// Does the same as if the run had this window.
+pub fn time_step_for(desk: Desk, window: Window) -> Step? {
   claim if result is some(step) {
     merging.is_largest_step(step, desk.live_hits(), desk.setup.required.size)
   }
@@ -102,14 +106,14 @@ pub fn time_step(desk: Desk) -> Step? {
   claim every step: Step {
     if merging.is_largest_step(step, desk.live_hits(), desk.setup.required.size) {
       (result == step)
-        == (100 * step >= desk.setup.window
+        == (100 * step >= window
           and every number in 0..desk.setup.required.size { desk.counters[number].live_hits >= 20 })
     }
   }
 
   required = desk.counters[..desk.setup.required.size]
   if required.any(counter => counter.live_hits < fewest_hits_for_step) { return none }
-  if desk.step * most_steps_in_window < desk.setup.window { none } else { desk.step }
+  if desk.step * most_steps_in_window < window { none } else { desk.step }
 }
 
 pub data Chance { matches: F64, is_overestimate: Bool }

@@ -40,7 +40,8 @@ fn summary(view: View, local: Zone) -> Text {
   if not_yet_judged(view) is some(waiting) { rows.push(["Not yet judged", waiting]) }
   rows.push(["Live time", wording.length(found.nanos)])
   rows.push(["Silent time", "{wording.length(silent)}, left out of the rates"])
-  rows.push(["Window", wording.length(desk.setup.window)])
+  if corrected(view) is some(counters) { rows.push(["Corrected", counters]) }
+  rows.push(["Window", window(view)])
   if rates.time_step(desk) is some(step) { rows.push(["Time step", wording.length(step)]) }
   rows.push(["Coincidences", count])
   rows.push(["Expected by chance", by_chance])
@@ -58,6 +59,24 @@ fn not_yet_judged(view: View) -> Text? {
   if hits == 0 { return none }
   noun = if hits == 1 { "hit" } else { "hits" }
   "{hits} {noun}, waiting for {awaited.join(", ")}"
+}
+
+// Returns none if no counter is corrected.
+fn corrected(view: View) -> Text? {
+  var counters = List<Text>()
+  for number, name in view.desk.setup.names() {
+    ahead = view.accounts[number].ahead
+    side = if ahead < 0 { "behind" } else { "ahead" }
+    if ahead != 0 { counters.push("{name} {wording.length(ahead.abs())} {side}") }
+  }
+
+  if counters.is_empty() { none } else { counters.join(", ") }
+}
+
+fn window(view: View) -> Text {
+  used = wording.length(view.desk.setup.window)
+  if view.desk.setup.window == view.run_window { return used }
+  "{used}, in place of the run's {wording.length(view.run_window)}"
 }
 
 fn counter_table(view: View, local: Zone) -> Text {

@@ -1,9 +1,13 @@
 import file_details
+import random
 import system { FileTime }
 import server/scenarios { CommandResult, main_host, run_command, wait, write_file }
+import ./histories
 import ./instants { Instant }
 import ./merging { Report }
-import ./scenes { nine, start_desk, talk, with_machine, with_times }
+import ./scenes {
+  late_cable, load, load_run, new_year, nine, start_desk, talk, with_machine, with_times,
+}
 import ./setups { Setup }
 import ./spans { Span }
 
@@ -142,13 +146,7 @@ test "a missing run or folder of photographs is an error" {
   })
 }
 
-// The tests below load recordings into a run that began at the start of 2027.
-const new_year = 1_798_761_600
-
-// Sends a line whose times are in seconds after that.
-fn load(line: Str, answer: Str = "ok") { expect talk(with_times("{line}\n", new_year)) == [answer] }
-
-// Returns the times of evenly spaced hits, for such a line.
+// Returns the times of evenly spaced hits, for a line to load.
 fn every_so_often(count: Int, first_ms: Int, apart_ms: Int) -> Text {
   times = List.filled_by(count, n => first_ms + n * apart_ms)
   times.map(ms => "@{ms / 1000}.{(ms % 1000).zero_pad(3)}").join(" ")
@@ -169,8 +167,7 @@ fn count_in(printed: Str, label: Str) -> Int? {
 fn unmarked_chance(printed: Str) -> F64? { (try row(printed, "Expected by chance")).to_float() }
 
 fn report_on(lines: [Text], counters: Str = "top bottom") -> Text {
-  _ = start_desk("{counters} --delay 5m", new_year)
-  for line in lines { load(line) }
+  load_run(lines, counters)
   run_command("report run").stdout
 }
 
@@ -378,4 +375,144 @@ test "links give the report that copies would, and each one that's left out is n
     expect linked.exit_code == 0 and linked.stderr.count("\n") == left_out.size
     for name in left_out { expect linked.stderr.count(name) == 1 }
   })
+}
+
+// Returns the report on the run, judged with these options.
+fn again(options: Str) -> Text {
+  result = run_command("report run {options}")
+  expect result.exit_code == 0 and result.stderr == ""
+  result.stdout
+}
+
+// Returns a counter's Hits, Set aside and Late.
+fn counts_for(printed: Str, label: Str) -> List<Int?> {
+  cells = (row(printed, label) else panic("each counter has a row")).words().list()
+  [0, 2, 3].map(column => cells[column].to_int())
+}
+
+test "a counter whose hits are 4 ms late is rescued by a correction, or by a wider window" {
+  with_machine(() => {
+    plain = report_on(late_cable())
+    expect count_in(plain, "Coincidences") == 0
+
+    rescued = again("--ahead bottom=4ms")
+    expect count_in(rescued, "Coincidences") == 12 and rescued.count("top+bottom  200 µs\n") == 12
+    expect rescued.contains("""
+      Corrected           bottom 4 ms ahead
+      Window              1 ms
+
+      """)
+
+    wider = again("--window 5ms")
+    expect count_in(wider, "Coincidences") == 12 and wider.count("top+bottom  4.2 ms\n") == 12
+    expect row(wider, "Expected by chance") == "0.0716" and row(wider, "Corrected") is none
+    expect row(wider, "Window") == "5 ms, in place of the run's 1 ms"
+
+    expect row(again("--ahead bottom=4ms --ahead top=-2ms"), "Corrected")
+      == "top 2 ms behind, bottom 4 ms ahead"
+    expect run_command("report run").stdout == plain
+    expect again("--window 1ms --ahead top=0s") == plain
+  })
+}
+
+test "a whole report on corrected times, with a counter ahead or the other one behind" {
+  with_machine(() => {
+    _ = report_on(["top @0 @10 @2 @9.5", "bottom @0 @10 @0.5 @3.0002"])
+    add_file("photos/a.jpg", Moment.from_seconds(new_year + 3) + 500ms)
+    expect again("--photos photos --ahead bottom=1s") == """
+      Began               2027-01-01 00:00:00 UTC
+      Judged until        2027-01-01 00:00:09 UTC
+      Not yet judged      1 hit, waiting for top, bottom
+      Live time           9 s
+      Silent time         0, left out of the rates
+      Corrected           bottom 1 s ahead
+      Window              1 ms
+      Coincidences        1, or 6.67 a minute
+      Expected by chance  0.000222
+
+      Counter  Hits  Per second  Set aside  Late  Silent for  Reported until
+      top         1       0.111          0     0           0  2027-01-01 00:00:10
+      bottom      1       0.111          1     0           0  2027-01-01 00:00:09
+
+      Best photographs  Taken           Counters
+      a.jpg             1.5 s after #1  top+bottom
+
+      #  Coincidence at              Counters    Spread  Nearest photograph
+      1  2027-01-01 00:00:02.000000  top+bottom  200 µs  a.jpg, 1.5 s after
+
+      """
+    expect again("--photos photos --ahead top=-1s") == """
+      Began               2027-01-01 00:00:00 UTC
+      Judged until        2027-01-01 00:00:10 UTC
+      Not yet judged      1 hit, waiting for top, bottom
+      Live time           9 s
+      Silent time         1 s, left out of the rates
+      Corrected           top 1 s behind
+      Window              1 ms
+      Coincidences        1, or 6.67 a minute
+      Expected by chance  0.000222
+
+      Counter  Hits  Per second  Set aside  Late  Silent for  Reported until
+      top         1       0.111          0     0         1 s  2027-01-01 00:00:11
+      bottom      1       0.111          1     0           0  2027-01-01 00:00:10
+
+      Best photographs  Taken            Counters
+      a.jpg             500 ms after #1  top+bottom
+
+      Silent from          For  Missing
+      2027-01-01 00:00:00  1 s  top
+
+      #  Coincidence at              Counters    Spread  Nearest photograph
+      1  2027-01-01 00:00:03.000000  top+bottom  200 µs  a.jpg, 500 ms after
+
+      """
+  })
+}
+
+test "a counter's silences move with its hits, and its late hits stay unused" {
+  with_machine(() => {
+    desk = start_desk("top bottom --delay 5m", new_year)
+    load("top @0 @10 @0.5 @3.5 @4.5 @9.5")
+    load("bottom @0 @5 @0.5 @4.5002")
+    load("bottom @6 @10 @6.5")
+    desk.signal(:term)
+    expect desk.wait_for_exit(5s) == 0
+    _ = start_desk("top bottom --delay 1s", new_year)
+    wait(3s)
+
+    for late in [0, 1] {
+      if late == 1 { load("bottom @5 @6 @5.5", "late") }
+      printed = again("--ahead bottom=1s")
+      expect row(printed, "Live time") == "8 s" and count_in(printed, "Coincidences") == 1
+      expect row(printed, "1") == "2027-01-01 00:00:03.500000  top+bottom  200 µs"
+      expect row(printed, "2027-01-01 00:00:04")?.words().list() == ["1", "s", "bottom"]
+      expect printed.count("\n2027-") == 2 and row(printed, "2027-01-01 00:00:09") is not none
+      expect counts_for(printed, "top") == [2, 2, 0]
+      expect counts_for(printed, "bottom") == [2, 1, late]
+    }
+  })
+}
+
+test "a correction that's longer than the run leaves nothing judged, even at the start of 1970" {
+  (start, began, reported) = each(
+    (new_year, "2027-01-01 00:00:00 UTC", "2026-12-31 23:00:20"),
+    (0, "1970-01-01 00:00:00 UTC", "1969-12-31 23:00:20"),
+  )
+  with_machine(() => {
+    _ = start_desk("top bottom --delay 5m", start)
+    for line in late_cable() { expect talk(with_times("{line}\n", start)) == ["ok"] }
+    printed = again("--ahead bottom=1h")
+    expect row(printed, "Judged until") == began and row(printed, "Live time") == "0"
+    expect row(printed, "Not yet judged") == "12 hits, waiting for top, bottom"
+    expect counts_for(printed, "top") == [0, 0, 0] and counts_for(printed, "bottom") == [0, 12, 0]
+    expect printed.ends_with("{reported}\n")
+  })
+}
+
+test "with no corrections and the run's own window, any run has its plain report" (seed: u64) {
+  var rng = random.new(seed)
+  recording = histories.made_up(edit rng).recording
+  view = views.judged_again(recording, recording.desk.setup.window, [0, 0, 0])
+  expect text(view, none, Zone.new_utc())
+    == text(views.as_judged(recording.desk), none, Zone.new_utc())
 }

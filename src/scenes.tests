@@ -41,3 +41,31 @@ fn exchange(text: Str) -> List<Text> {
   while connection.next_line(edit lines) { answers.push(lines.line().utf8_lossy()) }
   answers
 }
+
+// Recordings are loaded into a run that began at the start of 2027.
+pub const new_year = 1_798_761_600
+
+// Sends a line whose times are in seconds after that.
+pub fn load(line: Str, answer: Str = "ok") {
+  expect talk(with_times("{line}\n", new_year)) == [answer]
+}
+
+pub fn load_run(lines: [Text], arguments: Str = "top bottom") {
+  _ = start_desk("{arguments} --delay 5m", new_year)
+  for line in lines { load(line) }
+}
+
+// Returns the times of a hit in each second from 1 to `count`, with these decimal places.
+pub fn each_second(count: Int, places: Str) -> Text {
+  List.filled_by(count, n => "@{n + 1}.{places}").join(" ")
+}
+
+// Twelve rays, which bottom stamps 4.2 ms after top does.
+pub fn late_cable() -> List<Text> {
+  ["top @0 @20 {each_second(12, "0001")}", "bottom @0 @20 {each_second(12, "0043")}"]
+}
+
+// Thirty rays in hundredths of a second, which bottom stamps 20 ms after top does.
+pub fn coarse_times() -> List<Text> {
+  ["top @0 @100 {each_second(30, "01")}", "bottom @0 @100 {each_second(30, "03")}"]
+}

@@ -9,6 +9,7 @@ import ./spans { Span, Spans }
 
 // What became of one counter's reports, apart from its hits in live time.
 pub data Account {
+  ahead: Correction = 0,
   set_aside: Size,
   unjudged: Size,
   late: Size,
@@ -17,12 +18,16 @@ pub data Account {
 }
 
 // There's an account for each counter.
-pub type View { pub readonly desk: Desk, pub readonly accounts: List<Account> }
+pub type View {
+  pub readonly desk: Desk,
+  pub readonly accounts: List<Account>,
+  pub readonly run_window: Window,  // The one that the run's own desk has.
+}
 
 // Returns the run as its own desk judged it.
 pub fn as_judged(take desk: Desk) -> View {
   accounts = List.filled_by(desk.counters.size, number => account_for(desk, number))
-  View { desk, accounts }
+  View { run_window: desk.setup.window, desk, accounts }
 }
 
 // `ahead` has a correction for each counter.
@@ -43,7 +48,7 @@ pub fn judged_again(recording: Recording, window: Window, ahead: [Correction]) -
     corrected_account(recording, desk, number, ahead[number])
   })
 
-  View { desk, accounts }
+  View { desk, accounts, run_window: run.setup.window }
 }
 
 // Reports one counter's time and hits to the new desk, corrected. It's told nothing from `until`
@@ -72,6 +77,7 @@ fn corrected_account(recording: Recording, desk: Desk, number: Size, ahead: Corr
   hits = recording.hits[number]
   Account {
     ..own,
+    ahead,
     set_aside: desk.counters[number].idle_hits + hits.count(at => at - ahead < desk.setup.start),
     unjudged: hits.count(at => at - ahead >= desk.judged_until),
     reported_until: own.reported_until.map(at => at - ahead),

@@ -4,7 +4,7 @@ import ./instants { Instant, second }
 import ./matching { Coincidence }
 import ./setups { Setup }
 
-pub fn time(at: Instant, local: Zone) -> Text { local.format("%F %T", instants.to_moment(at)) }
+pub fn time(at: Int, local: Zone) -> Text { local.format("%F %T", instants.to_moment(at)) }
 
 pub fn zoned_time(at: Instant, local: Zone) -> Text {
   local.format("%F %T %Z", instants.to_moment(at))
