@@ -13,8 +13,10 @@ test "anything but a name and a length of time is malformed" {
   expect parse(each("", "b", "b=", "=1ms", "b=4", "b=1ms=2ms", "a b=1ms")) fails :malformed
 }
 
+// Whether both commands refuse the options, and print nothing but the reason.
 fn is_refused(options: Str, reason: Str) -> Bool {
-  run_command("report run {options}") == CommandResult { exit_code: 2, stderr: "desk: {reason}\n" }
+  refusal = CommandResult { exit_code: 2, stderr: "desk: {reason}\n" }
+  ["report", "timing"].all(command => run_command("{command} run {options}") == refusal)
 }
 
 test "a bad option is refused, with its reason" {

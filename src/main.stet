@@ -17,14 +17,16 @@ import ./recording { Recording }
 import ./report { Gallery }
 import ./sender
 import ./setups { Name, Setup }
+import ./timing_report
 import ./views { View }
 
 // Finds the moments when several particle counters fired at once.
 type Command =
   | serve(run: cli.File, counters: Required, Serve)  // collect reports, and judge them
-  | send(run: cli.File, counter: Name, Send)         // send a counter's hits from standard input
-  | report(run: cli.File, Judging, Report)           // list coincidences, rates and photographs
-  | fake(counter: Name, Fake)                        // print made-up hits, to pipe into send
+  | send(run: cli.File, counter: Name, Send)  // send a counter's hits from standard input
+  | report(run: cli.File, Judging, Report)  // list coincidences, rates and photographs
+  | timing(run: cli.File, Judging)  // find how far each counter is ahead of the first
+  | fake(counter: Name, Fake)  // print made-up hits, to pipe into send
 
 Command is cli.Cli
 
@@ -176,10 +178,17 @@ fn print_report(folder: Path, judging: Judging, options: Report) {
   io.with_stdout(add => add(text))
 }
 
+fn print_timing(folder: Path, judging: Judging) {
+  (recording, view) = judge_again(folder, judging)
+  text = timing_report.text(recording, view)
+  io.with_stdout(add => add(text))
+}
+
 fn dispatch() -> u8 {
   match cli.read<Command>("desk") {
     :serve(run, counters, options) => serve(run.path(), counters, options)
     :report(run, judging, options) => print_report(run.path(), judging, options)
+    :timing(run, judging) => print_timing(run.path(), judging)
     :fake(name, Fake { rays, noise, seed, lag, stall, length }) => {
       fake.run(fake.Counter { name, seed, rays, noise }, lag, stall, length)
     }

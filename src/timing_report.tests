@@ -1,0 +1,131 @@
+import server/scenarios { CommandResult, read_file_bytes, run_command }
+import ./scenes { coarse_times, each_second, late_cable, load_run, start_desk, with_machine }
+
+with scenarios
+
+fn timing_with(options: Str = "") -> Text {
+  result = run_command("timing run {options}")
+  expect result.exit_code == 0 and result.stderr == ""
+  result.stdout
+}
+
+// Returns the table's 41 rows, with one space between words.
+fn rows_in(printed: Str) -> List<Text> {
+  printed.lines()[1..42].map(line => line.words().list().join(" "))
+}
+
+fn rows_with_pairs(printed: Str) -> List<Text> {
+  rows_in(printed).filter(row => row.words().list()[1..].any(word => word.to_int() is some(1..=99)))
+}
+
+fn lines_under(printed: Str) -> List<Text> { printed.lines()[43..].map(line => "{line}") }
+
+test "a whole table, for a counter whose hits are 4 ms late" {
+  with_machine(() => {
+    load_run(late_cable())
+    var expected = "Ahead of top  bottom\n"
+    for ms in -20..=20 {
+      expected.add((if ms == 0 { "0" } else { "{ms} ms" }).pad_end(18))
+      expected.add(if ms == 4 { "12\n" } else { " 0\n" })
+    }
+
+    expected.add("\nbottom: peak at 4 ms, with 12 pairs against a median of 0. ")
+    expect timing_with() == expected + "Try --ahead bottom=4ms\n"
+  })
+}
+
+test "the suggestion includes the correction that was given" {
+  with_machine(() => {
+    load_run(late_cable())
+    for (options, peak, next) in [
+      ("--ahead bottom=3ms", "1 ms", "Try --ahead bottom=4ms"),
+      ("--ahead bottom=4ms", "0", "No change is needed"),
+      ("--ahead top=-4ms", "0", "No change is needed"),
+      ("--ahead top=-4ms --ahead bottom=2ms", "-2 ms", "Try --ahead bottom=0s"),
+      ("--ahead top=10ms", "14 ms", "Try --ahead bottom=14ms"),
+      ("--window 250us", "4.2 ms", "Try --ahead bottom=4.25ms"),
+    ] {
+      expect lines_under(timing_with(options))
+        == ["bottom: peak at {peak}, with 12 pairs against a median of 0. {next}"]
+    }
+  })
+}
+
+test "a suggestion can be pasted, even for a name that looks like an option" {
+  with_machine(() => {
+    load_run(late_cable() + ["-x @0 @20 {each_second(12, "00009")}"], "top bottom --optional=-x")
+    window = "--window 1001ns"
+    expect lines_under(timing_with(window))[1].ends_with(". Try --ahead -x=-10.01µs")
+    expect lines_under(timing_with("{window} --ahead -x=-10.01µs"))[1]
+      .ends_with(". No change is needed")
+  })
+}
+
+test "a suggestion is exact" (given: Correction, width: u32) {
+  line = advice("b", Peak { row: -7, pairs: 10, median: 0 }, Int(width) + 1, given)
+  expect line.cut('=').1 is some(length)
+    and NanoDuration.parse(length).ns == given - 7 * (Int(width) + 1)
+}
+
+test "each other counter has a column, and a hit that's too near the start takes no part" {
+  early = List.filled_by(9, n => "@{n}.9975").join(" ")
+  with_machine(() => {
+    lines: List<Text> = [
+      "top @0 @20 @0.01 {each_second(9, "0")}",
+      "bottom @0 @20 @0.0075 {early}",
+      "side @0 @20 {each_second(9, "0065")} {each_second(9, "0071")}",
+    ]
+    load_run(lines, "top bottom --optional side")
+    printed = timing_with()
+    expect printed.starts_with("Ahead of top  bottom  side\n")
+    expect rows_with_pairs(printed) == ["-2 ms 9 0", "7 ms 0 18"]
+    expect lines_under(printed) == [
+      "bottom: no clear peak",
+      "side: peak at 7 ms, with 18 pairs against a median of 0. Try --ahead side=7ms",
+    ]
+  })
+}
+
+test "the width is a multiple of the time step" {
+  with_machine(() => {
+    load_run(coarse_times())
+    printed = timing_with()
+    expect rows_in(printed) == List.filled_by(41, n => match 10 * n - 200 {
+      0 => "0 0"
+      20 => "20 ms 30"
+      ms => "{ms} ms 0"
+    })
+
+    expect printed.ends_with(". Try --ahead bottom=20ms\n")
+    expect rows_in(timing_with("--window 11ms"))[21] == "20 ms 30"
+  })
+}
+
+test "with no live time, or a window that's longer than the run, there's no peak" {
+  with_machine(() => {
+    load_run(late_cable())
+    for options in ["--ahead bottom=1h", "--window 1s", "--window 2500000h"] {
+      printed = timing_with(options)
+      expect rows_in(printed).all(row => row.ends_with(" 0"))
+      expect lines_under(printed) == ["bottom: no clear peak"]
+    }
+  })
+}
+
+test "looking changes nothing, and gives the same whether or not the desk is running" {
+  with_machine(() => {
+    expect run_command("timing run")
+      == CommandResult { exit_code: 1, stderr: "desk: there's no run in run\n" }
+    desk = start_desk("top bottom --delay 5m", scenes.new_year)
+    for line in late_cable() { scenes.load(line) }
+
+    journal = ["run/journal.0", "run/journal.1"]
+    saved = journal.map(path => read_file_bytes(path))
+    commands = ["timing run --ahead bottom=3ms", "report run --window 5ms --ahead bottom=3ms"]
+    while_running = commands.map(command => run_command(command))
+    desk.signal(:term)
+    expect desk.wait_for_exit(5s) == 0
+    expect commands.map(command => run_command(command)) == while_running
+    expect not saved.has(none) and journal.map(path => read_file_bytes(path)) == saved
+  })
+}
