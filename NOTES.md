@@ -1,7 +1,12 @@
 # Notes
 
 ## Open questions
-None.
+- **Should a correction also keep to a time step that only shows once it's applied?** If bottom's
+  clock is an hour ahead, a short run has no live time, and its plain report shows no step. With
+  times in hundredths of a second, `--ahead bottom=1h0.5ms` would then make noise look like four
+  times what chance explains, against rule 8. So it's refused, which the ticket didn't ask for: a
+  step that divides all of the required counters' own times also has to be kept to, if it's at least
+  a hundredth of the window and each of them has 20 hits in live time once corrected.
 
 ## What must always hold
 1. No hit is counted in two coincidences.

@@ -3,7 +3,8 @@ import time { NanoDuration }
 import ./instants { Step, second }
 import ./merging { Desk }
 import ./rates
-import ./setups { Name, Setup, Window }
+import ./recording { Recording }
+import ./setups { Name, Setup }
 import ./wording
 
 const day = 24 * 3600 * second
@@ -51,10 +52,23 @@ pub fn for_counters(given: [Named], setup: Setup) -> List<Correction> {
 }
 
 // A correction that isn't a multiple of the time step would hide that step from the figure for
-// chance, and so could make noise look like rays.
-pub fn check_step(run: Desk, window: Window, ahead: [Correction]) {
-  step = rates.time_step_for(run, window) else return
-  for number, name in run.setup.required {
+// chance, and so could make noise look like rays. `corrected` has judged the run again.
+pub fn check_step(recording: Recording, corrected: Desk, ahead: [Correction]) {
+  step = rates.time_step_for(recording.desk, corrected.setup.window)
+    else unseen_step(recording, corrected)
+    else return
+  for number, name in corrected.setup.required {
     if ahead[number] % step != 0 { fail Refusal.off_step(name, step) }
   }
+}
+
+// Counters whose clocks are far apart may have too few hits in live time to show their step, until
+// they're corrected. This returns that step, from all of their own times.
+fn unseen_step(recording: Recording, corrected: Desk) -> Step? {
+  var step: Step = second
+  for hits in recording.hits[..corrected.setup.required.size] {
+    for at in hits { step = instants.refine(step, at) }
+  }
+
+  if rates.step_matters(corrected, step, corrected.setup.window) { step } else { none }
 }

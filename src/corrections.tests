@@ -1,5 +1,5 @@
 import server/scenarios { CommandResult, run_command }
-import ./scenes { coarse_times, late_cable, load_run, with_machine }
+import ./scenes { coarse_times, each_second, late_cable, load_run, with_machine }
 
 with scenarios
 
@@ -51,5 +51,27 @@ test "the window that's asked for decides whether there's a time step to keep to
     load_run(coarse_times(), "top bottom --window {each("1ms", "2s")}")
     expect is_refused("--window 1s --ahead bottom=15ms", off_step)
     expect run_command("report run --window 1001ms --ahead bottom=15ms").exit_code == 0
+  })
+}
+
+test "a step has to be kept to even if there's no live time to show it without the correction" {
+  count = each(19, 20)
+  an_hour_on = List.filled_by(count, n => "@{3601 + n}.01").join(" ")
+  with_machine(() => {
+    desk = scenes.start_desk("top bottom --delay 5m", scenes.new_year)
+    scenes.load("top @0 @100 {each_second(count, "01")}")
+    scenes.load("bottom @3600 @3700 {an_hour_on}")
+    desk.signal(:term)
+    expect desk.wait_for_exit(5s) == 0
+    _ = scenes.start_desk("top bottom --delay 1s", scenes.new_year)
+    scenarios.wait(3s)
+
+    expect not run_command("report run").stdout.contains("Time step")
+    expect run_command("report run --ahead bottom=1h").stdout.count("top+bottom") == count
+    if count == 20 {
+      expect is_refused("--ahead bottom=1h0.5ms", off_step)
+    } else {
+      expect run_command("report run --ahead bottom=1h0.5ms").stdout.count("top+bottom") == 19
+    }
   })
 }

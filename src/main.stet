@@ -155,8 +155,8 @@ fn judge_again(folder: Path, judging: Judging) -> (Recording, View) {
   recording = read_from(folder, () => journal.read_recording(folder))
   window = judging.window?.ns else recording.desk.setup.window
   ahead = corrections.for_counters(given, recording.desk.setup)
-  corrections.check_step(recording.desk, window, ahead)
   view = views.judged_again(recording, window, ahead)
+  corrections.check_step(recording, view.desk, ahead)
   (recording, view)
 }
 

@@ -111,9 +111,13 @@ pub fn time_step_for(desk: Desk, window: Window) -> Step? {
     }
   }
 
+  if step_matters(desk, desk.step, window) { desk.step } else { none }
+}
+
+pub fn step_matters(desk: Desk, step: Step, window: Window) -> Bool {
   required = desk.counters[..desk.setup.required.size]
-  if required.any(counter => counter.live_hits < fewest_hits_for_step) { return none }
-  if desk.step * most_steps_in_window < window { none } else { desk.step }
+  required.all(counter => counter.live_hits >= fewest_hits_for_step)
+    and step * most_steps_in_window >= window
 }
 
 pub data Chance { matches: F64, is_overestimate: Bool }
