@@ -1,6 +1,7 @@
 #!/bin/sh
 # Loads a day's recordings of three counters at 10 hits a second, one after the other, and reports
-# on them with 20,000 photographs. Then tries readers that talk to the socket themselves.
+# on them with 20,000 photographs. Then judges them again, finds their timing, and tries readers that
+# talk to the socket themselves.
 set -eu
 
 python3 - <<'END'
@@ -40,6 +41,24 @@ test "$(grep -c 'top+bottom+side.*jpg' report)" = 86400
 "$PROGRAM" report run --photos links > linked 2> left_out
 cmp report linked
 echo 'desk: left out the link "links/broken.jpg": no such file or folder' | cmp - left_out
+
+# Judged again with no change, it's the same. Moved by 20 ms, bottom meets top's other nine hits in
+# each second, and no longer the first.
+"$PROGRAM" report run --photos photos --window 1ms --ahead top=0s | cmp - report
+"$PROGRAM" report run --ahead bottom=20ms --ahead side=40ms > again
+test "$(grep -c 'top+bottom+side' again)" = 777600
+
+# The rows are a time step of 10 ms apart, so three of those hits are too near an end to take part.
+"$PROGRAM" timing run > timing
+grep -q '^bottom: peak at 20 ms, with 777597 pairs .* Try --ahead bottom=20ms$' timing
+grep -q '^side: peak at 40 ms, with 777597 pairs .* Try --ahead side=40ms$' timing
+
+# A wide window makes far too many pairs to try one at a time. Each of the 495,001 hits that take
+# part has 9,000 in every row.
+timeout 60 "$PROGRAM" timing run --window 15m > timing
+test "$(grep -c '  4455009000  4455009000$' timing)" = 41
+timeout 60 "$PROGRAM" report run --window 15m > again
+grep -q '^Coincidences  *855000,' again
 
 python3 - <<'END'
 import socket
