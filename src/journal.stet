@@ -78,6 +78,8 @@ pub fn read_run(folder: Path) -> Desk {
 pub fn read_recording(folder: Path) -> Recording {
   var replayed: Desk? = none, reports = List<Report>()
   wal.read(folder, log_name, record => {
+    invariant if replayed is some(desk) { reports == desk.received } else { reports.is_empty() }
+
     if not replay(edit replayed, record) { return false }
     if bytes.try_decode<Record>(record) is some(:round(round)) { reports.append(round.reports) }
     true

@@ -331,6 +331,12 @@ pub fn Desk.judge(edit self, deadline: Instant) {
   claim has_same_reports(@counters, old @counters)
   claim @is_waiting() and @is_on_time() == (old self).is_on_time()
 
+  // It goes no further than the deadline if nobody has reported that moment.
+  claim if deadline >= old @judged_until
+      and every counter in old @counters { not counter.heard.covers(deadline) } {
+    @judged_until == deadline
+  }
+
   until = settled_until(@counters, max(@judged_until, deadline))
   while @unjudged.pop_before(until) is some(hit) {
     invariant has_same_reports(@counters, old @counters)
@@ -399,7 +405,7 @@ pub spec fn has_same_reports(a: [Counter], b: [Counter]) -> Bool {
 
 // Returns the first moment, from `start` on, that some counter hasn't reported.
 fn settled_until(counters: [Counter], start: Instant) -> Instant {
-  claim result >= start
+  claim result >= start and (result == start or not counters.is_empty())
   claim every counter in counters, at in start..result { counter.heard.covers(at) }
   claim counters.is_empty() or any counter in counters { not counter.heard.covers(result) }
 

@@ -1,7 +1,7 @@
 // Lemmas for merging.stet.
 part of merging
 
-proof fn one_more_report(reports: [Report], report: Report) {
+pub proof fn one_more_report(reports: [Report], report: Report) {
   claim every number: Int, at: Int {
     is_reported(reports + [report], number, at)
       == (is_reported(reports, number, at) or (number == report.counter and report.span.has(at)))
