@@ -41,6 +41,16 @@ pub fn parse(text: Str) -> Named {
 
 // Returns each counter's correction, which is zero unless it's named.
 pub fn for_counters(given: [Named], setup: Setup) -> List<Correction> {
+  claim if succeeds {
+    result.size == setup.names().size
+      and (every each in given {
+        setup.counter_named(each.name) is some(number) and result[number] == each.ahead
+      })
+      and every number in 0..result.size {
+        result[number] == 0 or any each in given { setup.counter_named(each.name) == number }
+      }
+  }
+
   var named: List<Correction?> = List.filled(setup.names().size, none)
   for each in given {
     number = setup.counter_named(each.name) else fail Refusal.unknown(each.name)
@@ -54,6 +64,11 @@ pub fn for_counters(given: [Named], setup: Setup) -> List<Correction> {
 // A correction that isn't a multiple of the time step would hide that step from the figure for
 // chance, and so could make noise look like rays. `corrected` has judged the run again.
 pub fn check_step(recording: Recording, corrected: Desk, ahead: [Correction]) {
+  require corrected.setup.required.size <= ahead.size
+  claim if succeeds and rates.time_step_for(recording.desk, corrected.setup.window) is some(shown) {
+    every number in 0..corrected.setup.required.size { ahead[number] % shown == 0 }
+  }
+
   step = rates.time_step_for(recording.desk, corrected.setup.window)
     else unseen_step(recording, corrected)
     else return
