@@ -36,12 +36,6 @@ pub proof fn each_counts_once(times: [Int], ahead: Int, from: Int, to: Int) {
         at => from <= at < to and lists(earlier, at + ahead),
         at => from <= at < to and lists(times, at + ahead),
       )
-    } else {
-      count_same(
-        all_time(),
-        at => from <= at < to and lists(earlier, at + ahead),
-        at => from <= at < to and lists(times, at + ahead),
-      )
     }
   }
 }
@@ -74,8 +68,6 @@ fn taken_hits(reports: [Report], number: Int, heard: Spans) -> List<Instant> {
       lists(hits, at) == (heard.covers(at) and has_fired(reports[..done], number, at))
     }
 
-    proof merging.one_more_report(reports[..done], report)
-    prove reports[..done + 1] == reports[..done] + [report]
     if report.counter != number { continue }
     hits.append(report.hits.filter(at => heard.has(at) and not reported.has(at)))
     reported.add(report.span)

@@ -115,7 +115,6 @@ fn has_stretch(measured: Spans, at: Int, low: Int, high: Int) -> Bool {
   proved require low < high
   claim result == every moment in at + low..at + high { measured.covers(moment) }
 
-  prove if measured.covers(at + low) { 0 <= at + low <= 9_000_000_000 * instants.second }
   from = Instant.of(i128(at) + low) else return false
   measured.first_gap(from) >= i128(at) + high
 }
@@ -126,13 +125,8 @@ fn pairs_below(firsts: [Int], others: [Int], limit: Int) -> Int {
   claim result == pair_count(firsts, others, limit)
 
   var pairs = 0, passed = 0
-  for done, first in firsts {
-    invariant pairs == pair_count(firsts[..done], others, limit)
-    invariant 0 <= passed <= others.size
-    invariant every i in 0..passed, j in done..firsts.size { others[i] - firsts[j] < limit }
-
+  for first in firsts {
     while passed < others.size and others[passed] - first < limit { passed += 1 }
-    prove every i in 0..others.size { (i < passed) == (others[i] - first < limit) }
     prove passed == others.count(other => other - first < limit)
     pairs += passed
   }

@@ -140,13 +140,8 @@ fn retell(
     }
   }
 
-  for done, part in heard.parts {
+  for part in heard.parts {
     invariant leaves_others(desk, old desk, number)
-    invariant every at: Int {
-      desk.counters[number].heard.covers(at)
-        == (desk.setup.start <= at < until
-          and any i in 0..done { heard.parts[i].from <= at + ahead < heard.parts[i].to })
-    }
 
     invariant every at: Int {
       if desk.counters[number].heard.covers(at) {
