@@ -95,7 +95,11 @@ pub fn Tally.per_second(self) -> F64? {
 pub fn hit_rate(desk: Desk, number: Size) -> F64? { hit_tally(desk, number).per_second() }
 
 // Returns the step in the required counters' times, if chance has to allow for it.
-pub fn time_step(desk: Desk) -> Step? { time_step_for(desk, desk.setup.window) }
+pub fn time_step(desk: Desk) -> Step? {
+  claim result == time_step_for(desk, desk.setup.window)
+
+  time_step_for(desk, desk.setup.window)
+}
 
 // Does the same as if the run had this window.
 pub fn time_step_for(desk: Desk, window: Window) -> Step? {

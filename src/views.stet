@@ -17,12 +17,12 @@ pub data Account {
   is_awaited: Bool,  // The run's own desk is waiting for it.
 }
 
-// There's an account for each counter.
 pub type View {
   pub readonly desk: Desk,
   pub readonly accounts: List<Account>,
   pub readonly run_window: Window,  // The one that the run's own desk has.
 }
+  claim @accounts.size == @desk.counters.size
 
 // Whether each hit that the run's `own` desk took from that counter is counted once: in live time
 // by `desk`, as set aside, or as unjudged, which are those that are corrected to "Judged until" or

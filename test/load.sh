@@ -1,7 +1,7 @@
 #!/bin/sh
 # Loads a day's recordings of three counters at 10 hits a second, one after the other, and reports
-# on them with 20,000 photographs. Then judges them again, finds their timing, and tries readers that
-# talk to the socket themselves.
+# on them with 20,000 photographs. Then judges them again, finds their timing, and tries readers
+# that talk to the socket themselves.
 set -eu
 
 python3 - <<'END'
