@@ -7,6 +7,9 @@
   times what chance explains, against rule 8. So it's refused, which the ticket didn't ask for: a
   step that divides all of the required counters' own times also has to be kept to, if it's at least
   a hundredth of the window and each of them has 20 hits in live time once corrected.
+- **Should a clear peak need more when the window is very wide?** A hit is then in many pairs, so
+  the rows vary by more than the ticket's test allows for. With `--window 15m`, a day of steady
+  random hits at 10 a second gave a "clear" peak at -5 h. The test is as the ticket gives it.
 
 ## What must always hold
 1. No hit is counted in two coincidences.

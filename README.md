@@ -92,6 +92,47 @@ Once a line is on the disk, it's answered:
 
 A day of three counters at 10 hits a second takes about 20 MB of disk, and a second to report on.
 
+## Timing, and judging again
+
+A counter whose cable or clock stamps its hits a little late misses its coincidences. `timing` finds
+that, and `report` can then judge the run again. Neither changes the run, and both work whether or
+not the daemon is running:
+
+    $ out/desk timing run
+    Ahead of top  bottom
+    -20 ms             0
+    …
+    4 ms              12
+    …
+    20 ms              0
+
+    bottom: peak at 4 ms, with 12 pairs against a median of 0. Try --ahead bottom=4ms
+    $ out/desk report run --ahead bottom=4ms
+
+Both take `--window DURATION`, and `--ahead NAME=DURATION` once for each counter that needs it. That
+takes the duration off the counter's hits and the time when it was heard. It may be negative, and is
+at most 24 hours either way.
+
+- **The report** follows the usual rules on the corrected times, and shows the corrections and a
+  changed window. "Judged until" moves back by the largest positive correction, but not past
+  "Began". Hits that move to before "Began" are set aside, and late hits stay unused. "Not yet
+  judged" names the counters that the desk itself is waiting for.
+- **The table** pairs each hit of the first required counter with each hit of another, and counts
+  the pairs in the row that's nearest to the other's time less the first's. The 41 rows are a window
+  apart, rounded up to a multiple of any time step, so use a wider window to look further. A hit of
+  the first counter takes part only if all that the rows cover around it is live time, with the
+  other counter heard.
+- **A peak** is a column's largest count. It's clear if it exceeds the median by at least 10 plus 5
+  times the median's square root. With a window of minutes, noise alone can pass that test. The
+  suggestion includes any correction that you gave.
+- **With a time step,** a required counter's correction has to be a multiple of it. That's the step
+  that the report shows with that window and no corrections, or else one that all those counters'
+  own times keep to, if the corrections bring enough of their hits into live time to show it.
+
+They exit with 2 and say why if a value is malformed, too large or off the step, or if a counter is
+unknown or named twice. That day of three counters takes them about three seconds and up to 350 MB
+of memory, whatever the window.
+
 ## What's proved
 
 The proofs start from reports that have been read from their lines, and stop at the numbers and
@@ -135,6 +176,22 @@ has the main ones, and src/rule.stet has the rule for a coincidence.
 - The time step is the largest that divides the times of the required counters' hits in live time.
   There is one just when each of them has 20 such hits, and it's at least a hundredth of the window.
 
+**Judging again**
+- "Judged until" moves back by the largest positive correction, but not past the start.
+- Up to then, a new desk with that window hears just what the run's own desk heard, and has just the
+  hits that it took and judged, with each time corrected. So what's proved above about coincidences,
+  live time and rates holds on the corrected times.
+- A counter's hits in live time, those set aside and those not yet judged still add up to the hits
+  that were taken from it. The last are just the ones that are corrected to "Judged until" or later.
+- A correction that's accepted goes to the counter that it names, and the others get none. A
+  required counter's is a multiple of any time step that the run has with that window.
+
+**Timing,** given two counters' corrected hits and the time when they were measured
+- Each row has just the pairs that it's nearest to, with a half going to the higher, for the hits
+  that have the whole stretch around them in that time.
+- The width is the window, rounded up to a multiple of any time step.
+- The peak is the largest count. Of equals, it's the nearest to zero, and then the lower.
+
 **Photographs,** of those that were found
 - None is nearer to a time than the one that's chosen for it.
 - The best are just those taken within the track's life after a coincidence, each once and with the
@@ -145,6 +202,11 @@ has the main ones, and src/rule.stet has the rule for a coincidence.
 
 - That the counters, the window and the other options are the ones on the command line. Only
   `--delay` is proved to be.
+- Reading `--ahead`, which options are refused, and the step that only shows after a correction.
+- That judging again with no change gives the plain report, and that looking leaves the journal as
+  it was.
+- Choosing the hits and the time that `timing` compares, the median, whether a peak is clear, and
+  the suggestion.
 - The division that makes a rate, and the count of late hits.
 - The figure for chance. It's compared with up to six hours of noise on two and three counters just
   short of the "or fewer" mark, and with shorter runs beyond it. With a time step, it's compared
@@ -159,8 +221,8 @@ has the main ones, and src/rule.stet has the rule for a coincidence.
   kills, power cuts and a failing disk, in simulation. test/run.sh also freezes and kills the real
   daemon, test/load.sh gives it a day's hits, and test/output.sh leaves its output unread.
 
-Tests also compare the coincidences, from shuffled and repeated reports, and the best photographs
-with plain models.
+Tests also compare the coincidences, from shuffled and repeated reports, the best photographs, runs
+that are judged again and the table of `timing` with plain models.
 
 ## What's checked as it runs
 
