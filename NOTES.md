@@ -1,15 +1,10 @@
 # Notes
 
 ## Open questions
-- **Should a correction also keep to a time step that only shows once it's applied?** If bottom's
-  clock is an hour ahead, a short run has no live time, and its plain report shows no step. With
-  times in hundredths of a second, `--ahead bottom=1h0.5ms` would then make noise look like four
-  times what chance explains, against rule 8. So it's refused, which the ticket didn't ask for: a
-  step that divides all of the required counters' own times also has to be kept to, if it's at least
-  a hundredth of the window and each of them has 20 hits in live time once corrected.
-- **Should a clear peak need more when the window is very wide?** A hit is then in many pairs, so
-  the rows vary by more than the ticket's test allows for. With `--window 15m`, a day of steady
-  random hits at 10 a second gave a "clear" peak at -5 h. The test is as the ticket gives it.
+- **Should a stretch's row show how much of it was silent?** The ticket doesn't mention silence, and
+  rule 5 keeps it out of every rate. So with `--every`, "A minute" is over the stretch's live time,
+  or `-` if it has none, while "For" is its whole length. A minute with 3 coincidences and 30 s of
+  silence reads `1 min 0 s`, 3 and 6.00, and only the table of silences says why.
 
 ## What must always hold
 1. No hit is counted in two coincidences.
@@ -28,6 +23,8 @@
     from what was taken, corrected, up to "Judged until".
 12. Looking never changes a run. With no corrections and the run's own window, the report is the
     plain one.
+13. Every coincidence in the report is counted in exactly one row of the table of stretches.
+14. `--every` only adds that table. The rest of the report is the same with it or without it.
 
 ## Other rules
 - A coincidence needs every required counter. There's no "any two of three".
@@ -81,3 +78,7 @@
   after it.
 - Corrections, windows, rows and peaks are shown rounded toward zero, like other lengths of time.
   Only the suggestion is exact, and it's given even if it's a value that `--ahead` would refuse.
+- A stretch begins a whole number of lengths after the exact time when the run began, which may be
+  partway through the second that's shown. A change of the local clock doesn't move it.
+- The latest "Reported until", which may end the last stretch, is that of any counter, optional ones
+  included. If it's no later than "Began", there are no stretches.
