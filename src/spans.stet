@@ -76,6 +76,18 @@ pub fn Spans.intersection(self, other: Spans) -> Spans {
   both
 }
 
+// Returns the time in the span that's in the set. It only visits the parts that overlap the span.
+pub fn Spans.within(self, span: Span) -> Spans {
+  first = @parts.partition_point(part => part.to <= span.from)
+  end = @parts.partition_point(part => part.from < span.to)
+  var inside = Spans.new()
+  for part in @parts[first..end] {
+    inside.add(Span { from: max(part.from, span.from), to: min(part.to, span.to) })
+  }
+
+  inside
+}
+
 // Returns the time from `from` up to `to` that isn't in the set.
 pub fn Spans.gaps(self, from: Instant, to: Instant) -> Spans {
   claim every at: Int { result.covers(at) == (from <= at < to and not @covers(at)) }

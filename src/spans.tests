@@ -42,6 +42,17 @@ test "an intersection has what both sets have" (
   }
 }
 
+test "what's within a span is what the set and the span both have" (
+  pairs: List<(Small, Length)>,
+  from: Small,
+  length: Length,
+) {
+  inside = spans_of(pairs).within(Span { from, to: from + length })
+  for at in 0..32 {
+    expect inside.has(at) == (from <= at < from + length and model_has(pairs, at))
+  }
+}
+
 test "the gaps have all the rest" (pairs: List<(Small, Length)>, from: Small, to: Small) {
   gaps = spans_of(pairs).gaps(from, to)
   for at in 0..32 {
