@@ -18,6 +18,7 @@ import ./recording { Recording }
 import ./report { Gallery }
 import ./sender
 import ./setups { Name, Setup }
+import ./stretches { Stretch }
 import ./timing_report
 import ./views { View }
 
@@ -68,7 +69,8 @@ Judging is cli.Cli {
 }
 
 data Report {
-  photos: cli.File?,  // the folder that has the photographs
+  stretch: WholeSeconds?,  // add a table of the rate in each stretch of this length
+  photos: cli.File?,       // the folder that has the photographs
   // how far the photographs' times are ahead of the counters'
   camera_ahead: NanoDuration = NanoDuration { ns: 0 },
   track_life: Wait = 2s,  // how long a track can be seen in the chamber
@@ -76,6 +78,7 @@ data Report {
 }
 
 Report is cli.Cli {
+  stretch as "--every DURATION"
   photos as "--photos FOLDER"
   camera_ahead as "--camera-ahead DURATION"
   track_life as "--track-life DURATION"
@@ -101,6 +104,9 @@ Fake is cli.Cli {
 type Stall = Duration where it <= 59s, "can be at most 59s"
 type Window = NanoDuration where it.ns > 0, "has to be above zero"
 type Wait = Duration where it > 0s, "has to be above zero"
+
+type WholeSeconds = Duration
+  where it >= 1s and it.round_down(1s) == it, "has to be a whole number of seconds, and at least 1s"
 
 // The daemon keeps to the delay that the command line asked for.
 claim before daemon.serve(_, _, delay, _, _) {
@@ -177,13 +183,17 @@ fn print_report(folder: Path, judging: Judging, options: Report) {
     judge_again(folder, judging).1
   }
 
+  // This comes before the photographs, so that a refusal is all that's printed.
+  var cuts = List<Stretch>()
+  if options.stretch is some(length) { cuts = stretches.cut(view, i128(length.micros()) * 1000) }
+
   var gallery: Gallery? = none
   if options.photos is some(named) {
     album = photos.read_album(named.path(), options.camera_ahead.duration())
     gallery = Gallery { album, track_life: options.track_life, best_count: options.best }
   }
 
-  text = report.text(view, gallery, zone.local(system.time_zone()))
+  text = report.text(view, gallery, zone.local(system.time_zone()), cuts)
   io.with_stdout(add => add(text))
 }
 
@@ -214,6 +224,9 @@ fn main() -> u8 {
     match failure {
       cli.Error(e) => cli.report(e)
       corrections.Refusal(e) => io.report(2, "desk: {system.unquoted_line(e.reason())}")
+      stretches.TooMany(_) => {
+        io.report(2, "desk: the table would have more than 10,000 rows. Give --every a longer time")
+      }
       error.Error(e) => io.report(1, "desk: {e.detail()}")
       zone.UnknownZone(e) => io.report(1, "desk: {system.unquoted_line(e.text())}")
       io.Error(e) => io.report(1, "desk: {e}")

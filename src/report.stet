@@ -4,15 +4,17 @@ import zone { Zone }
 import ./instants
 import ./merging { Desk }
 import ./photos { Album, Photo }
-import ./rates
+import ./rates { Tally }
+import ./stretches { Stretch }
 import ./views { View }
 import ./wording
 
 pub data Gallery { album: Album, track_life: Duration, best_count: Size }
 
-pub fn text(view: View, gallery: Gallery?, local: Zone) -> Text {
+pub fn text(view: View, gallery: Gallery?, local: Zone, cuts: [Stretch] = []) -> Text {
   desk = view.desk
   var sections: List<Text> = [summary(view, local), counter_table(view, local)]
+  if not cuts.is_empty() { sections.push(stretch_table(cuts, local)) }
   if gallery is some(given) { sections.push(best_photos(desk, given)) }
   if not rates.silent_time(desk).parts.is_empty() { sections.push(silences(desk, local)) }
   if not desk.coincidences().is_empty() { sections.push(coincidence_table(desk, gallery, local)) }
@@ -24,7 +26,7 @@ fn summary(view: View, local: Zone) -> Text {
   found = rates.coincidence_tally(desk)
   silent = rates.silent_time(desk).length()
   var count = "{found.count}", by_chance = "unknown, with no live time"
-  if found.per_second() is some(rate) { count.add(", or {figure(rate * 60.0)} a minute") }
+  if per_minute(found) is some(rate) { count.add(", or {rate} a minute") }
 
   if rates.chance(desk) is some(chance) {
     by_chance = figure(chance.matches)
@@ -101,6 +103,20 @@ fn counter_table(view: View, local: Zone) -> Text {
   unicode.format_table(rows, [:left, :right, :right, :right, :right, :right])
 }
 
+fn stretch_table(cuts: [Stretch], local: Zone) -> Text {
+  var rows: List<List<Text>> = [["Stretch from", "For", "Coincidences", "A minute"]]
+  for stretch in cuts {
+    rows.push([
+      wording.time(stretch.span.from, local),
+      wording.length(stretch.span.to - stretch.span.from),
+      "{stretch.tally.count}",
+      per_minute(stretch.tally) else "-",
+    ])
+  }
+
+  unicode.format_table(rows, [:left, :right, :right, :right])
+}
+
 fn best_photos(desk: Desk, gallery: Gallery) -> Text {
   if gallery.album.photos.is_empty() { return "That folder has no photographs.\n" }
   picks = gallery.album.best(desk.coincidences(), gallery.track_life)
@@ -163,6 +179,9 @@ fn photo_beside(photo: Photo, at: Moment) -> Text {
   side = if photo.taken < at { "before" } else { "after" }
   "{photo.name}, {wording.duration((photo.taken - at).abs())} {side}"
 }
+
+// Returns none if there was no live time.
+fn per_minute(tally: Tally) -> Text? { tally.per_second().map(rate => figure(rate * 60.0)) }
 
 // Shows at least three significant digits, so that a tiny number doesn't look like zero.
 fn figure(value: F64) -> Text {

@@ -5,7 +5,7 @@ import ./rates { Tally }
 import ./spans { Span }
 import ./views { View }
 
-pub const most = 10_000
+const most = 10_000
 
 // In nanoseconds. An Int would only hold 292 years of them.
 pub type Length = i128 where it > 0
