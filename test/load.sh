@@ -1,7 +1,7 @@
 #!/bin/sh
 # Loads a day's recordings of three counters at 10 hits a second, one after the other, and reports
-# on them with 20,000 photographs. Then judges them again, finds their timing, and tries readers
-# that talk to the socket themselves.
+# on them with 20,000 photographs. Then judges them again, cuts them into stretches, finds their
+# timing, and tries readers that talk to the socket themselves.
 set -eu
 
 python3 - <<'END'
@@ -47,6 +47,12 @@ echo 'desk: left out the link "links/broken.jpg": no such file or folder' | cmp 
 "$PROGRAM" report run --photos photos --window 1ms --ahead top=0s | cmp - report
 "$PROGRAM" report run --ahead bottom=20ms --ahead side=40ms > again
 test "$(grep -c 'top+bottom+side' again)" = 777600
+
+# Stretches of 9 s are the shortest that fit the table, and the report is otherwise the same.
+"$PROGRAM" report run --ahead bottom=20ms --ahead side=40ms --every 9s > cut
+sed '/^Stretch from/,/^$/d' cut | cmp - again
+test "$(grep -c ' 9 s  *81  *540$' cut)" = 9599
+test "$(grep -c ' 8.9 s  *81  *542$' cut)" = 1
 
 # The rows are a time step of 10 ms apart, so three of those hits are too near an end to take part.
 "$PROGRAM" timing run > timing
