@@ -69,6 +69,12 @@ pub proof fn matches_are_real(rule: Rule, hits: SpecSet<(Int, Int)>, end: Int) {
   }
 }
 
+pub proof fn matches_have_hits(rule: Rule, hits: SpecSet<(Int, Int)>, end: Int) {
+  claim every times in rule.matches(hits, end) {
+    any time in times { time is not none }
+  }
+}
+
 // Nothing is missed: a hit that's left over can't make a match with any that are left after it.
 pub proof fn none_is_missed(rule: Rule, hits: SpecSet<(Int, Int)>, end: Int, opener: Int, at: Int) {
   require 0 <= opener < rule.counters, rule.required <= rule.counters, rule.window >= 0

@@ -78,6 +78,8 @@ pub fn Spans.intersection(self, other: Spans) -> Spans {
 
 // Returns the time in the span that's in the set. It only visits the parts that overlap the span.
 pub fn Spans.within(self, span: Span) -> Spans {
+  claim every at: Int { result.covers(at) == (@covers(at) and span.has(at)) }
+
   first = @parts.partition_point(part => part.to <= span.from)
   end = @parts.partition_point(part => part.from < span.to)
   var inside = Spans.new()

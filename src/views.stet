@@ -23,6 +23,14 @@ pub type View {
   pub readonly run_window: Window,  // The one that the run's own desk has.
 }
   claim @accounts.size == @desk.counters.size
+  claim every number in 0..@accounts.size, at: Int {
+    if @desk.counters[number].heard.covers(at) { @accounts[number].reaches_past(at) }
+  }
+
+// Whether the counter's "Reported until" is later than that moment.
+pub spec fn Account.reaches_past(self, at: Int) -> Bool {
+  @reported_until is some(end) and at < end
+}
 
 // Whether each hit that the run's `own` desk took from that counter is counted once: in live time
 // by `desk`, as set aside, or as unjudged, which are those that are corrected to "Judged until" or
@@ -191,6 +199,9 @@ fn corrected_account(recording: Recording, desk: Desk, number: Size, ahead: Corr
   }
 
   claim accounts_for_each_hit(result, desk, recording.desk, number, ahead)
+  claim every at: Int {
+    if recording.desk.counters[number].heard.covers(at + ahead) { result.reaches_past(at) }
+  }
 
   own = account_for(recording.desk, number)
   hits = recording.hits[number]
