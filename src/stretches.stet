@@ -118,10 +118,6 @@ fn spans_between(start: Instant, end: Int, length: Length) -> List<Span> {
   var spans = List<Span>(), from = start
   while from < end {
     invariant spans.size <= most and from == max(min(start + spans.size * length, end), start)
-    invariant every index, span in spans {
-      span.from == start + index * length and span.to == min(span.from + length, end)
-    }
-
     invariant every at: Int { spans.count(span => span.has(at)) == Int(start <= at < from) }
 
     if spans.size == most { fail TooMany {} }

@@ -216,6 +216,8 @@ fn corrected_account(recording: Recording, desk: Desk, number: Size, ahead: Corr
     )
     prove desk.counters[number].live_hits + desk.counters[number].idle_hits
       == all_time().count(at => desk.has_judged_hit(number, at))
+
+    // So the new desk has counted just the hits that are corrected into its judged time.
     prove desk.counters[number].live_hits + desk.counters[number].idle_hits
       == hits.count(at => start <= at - ahead < until)
     each_counts_once(hits, 0, 0, Int.max_value())
