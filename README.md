@@ -92,6 +92,32 @@ Once a line is on the disk, it's answered:
 
 A day of three counters at 10 hits a second takes about 20 MB of disk, and a second to report on.
 
+## How the rate changes
+
+To see what tilting the counters or a lead sheet did, `report --every DURATION` cuts the run into
+stretches of that length, starting at "Began". It adds a table just after the counters', and changes
+nothing else:
+
+    $ out/desk report run --every 1m
+    …
+    Stretch from               For  Coincidences  A minute
+    2027-01-01 00:00:00  1 min 0 s             3      3.00
+    2027-01-01 00:01:00  1 min 0 s             0         0
+    2027-01-01 00:02:00       30 s             2      4.00
+
+- **A coincidence** is in the stretch that has its first hit. A boundary is in the later stretch.
+- **The last stretch** ends at "Judged until", or at the latest "Reported until" if that's earlier.
+  If there are no stretches, there's no table.
+- **A minute** is measured over the stretch's live time, like every rate, so neither a short stretch
+  nor a silent counter looks like a dip. It's `-` if there was no live time. "For" is the whole
+  length, silent time included.
+- **With `--window` or `--ahead`,** the table is for the run as it's judged again. A coincidence is
+  only listed once all of its window has been judged, so a window of seconds or more can make the
+  end of the table read low.
+
+The duration is a whole number of seconds, and at least one. For any other, or if the table would
+have more than 10,000 rows, `report` exits with 2 and says why.
+
 ## Timing, and judging again
 
 A counter whose cable or clock stamps its hits a little late misses its coincidences. `timing` finds
@@ -176,6 +202,13 @@ has the main ones, and src/rule.stet has the rule for a coincidence.
 - The time step is the largest that divides the times of the required counters' hits in live time.
   There is one just when each of them has 20 such hits, and it's at least a hundredth of the window.
 
+**Stretches,** given their length, whether or not the run is judged again
+- They follow each other from "Began" to the earlier of "Judged until" and the latest "Reported
+  until", and only the last is cut short. They're refused just when there would be more than 10,000.
+- Every coincidence has its first hit in exactly one stretch, and each stretch counts just those
+  whose first hits it has.
+- A stretch's rate is worked out from that count, and from the length of just its live time.
+
 **Judging again**
 - "Judged until" moves back by the largest positive correction, but not past the start.
 - Up to then, a new desk with that window hears just what the run's own desk heard, and has just the
@@ -205,6 +238,9 @@ has the main ones, and src/rule.stet has the rule for a coincidence.
 - Reading `--ahead`, which options are refused, and the step that only shows after a correction.
 - That judging again with no change gives the plain report, and that looking leaves the journal as
   it was.
+- Reading `--every`, which durations are refused, and that it only adds its table to the report.
+- That "Reported until" is where a counter's last report ends. It's only proved to be past all the
+  time when that counter was heard.
 - Choosing the hits and the time that `timing` compares, the median, whether a peak is clear, and
   the suggestion.
 - The division that makes a rate, and the count of late hits.
@@ -222,7 +258,7 @@ has the main ones, and src/rule.stet has the rule for a coincidence.
   daemon, test/load.sh gives it a day's hits, and test/output.sh leaves its output unread.
 
 Tests also compare the coincidences, from shuffled and repeated reports, the best photographs, runs
-that are judged again and the table of `timing` with plain models.
+that are judged again, the stretches and the table of `timing` with plain models.
 
 ## What's checked as it runs
 
