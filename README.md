@@ -161,9 +161,13 @@ of memory, whatever the window.
 
 ## What's proved
 
-The proofs start from reports that have been read from their lines, and stop at the numbers and
-lists that get printed. They cover calls that return, and don't rule out a crash. src/promises.stet
-has the main ones, and src/rule.stet has the rule for a coincidence.
+Here a **report** is one line that a reader sends to the desk. Its hits are **taken** unless they're
+late, before the run began, or in time that was reported before. The **deadline** is the moment up
+to which the desk has given up waiting for reports.
+
+The proofs start once a report has been read from its line, and stop at the numbers and lists that
+get printed. They don't rule out a crash. src/promises.stet has the main ones, and src/rule.stet has
+the rule for a coincidence.
 
 **Order of arrival**
 - Two desks with the same setup, the same reports and the same last deadline have the same
@@ -174,23 +178,26 @@ has the main ones, and src/rule.stet has the rule for a coincidence.
 - It's `late` just when some of the report's time in the run goes unheard. That never happens to a
   report that arrives before the desk has given up waiting for its time.
 - It's `ok` only if every hit was taken, and none of its time in the run had been reported before.
-- It's `repeated` or `early` only for the reason in the table above.
+- It's `repeated` or `early` only for the reason under "Real counters".
 
 **Coincidences**
-- They're just the ones that the rule gives for the hits in live time, in order of time.
+- They're just the ones that this rule gives for the hits in live time, in order of time. The
+  earliest unused hit opens a window, and each counter puts in its first unused hit in that window.
+  If a required counter has none, the opening hit is dropped.
 - Each of their hits is one that its counter reported, in live time. No hit is in two.
 - Each has a hit on every required counter, and no two of its hits are more than the window apart.
-- None is missed. Once a hit's window has been judged, if that hit is in live time and left over,
-  then some required counter has no such hit in the window.
+- None is missed once its whole window has been judged. A hit in live time is then only left over
+  if some required counter has no left-over hit in live time in the window that it opens.
+- One that opens within a window of "Judged until" isn't listed or counted yet, though its judged
+  hits and its time are already in the rates.
 - Neither a report nor further judging changes one that has been found.
 
 **The delay and the journal**
-- A moment is judged only once every counter has reported it or its deadline has passed. Each
-  deadline that the running daemon applies is at least `--delay` behind the clock as it last read
-  it.
-- The daemon applies and answers a round's reports only after the journal has saved them. A saved
-  round decodes to what was saved, and replaying it gives the desk all of its reports. That a save
-  outlasts a power cut is left to Stet's server/wal, and only tested here.
+- A moment is judged only once every counter has reported it, or the deadline has passed it. The
+  running daemon only moves the deadline to a time that's at least `--delay` behind its clock.
+- The daemon uses and answers a report only after the journal has saved it. What's saved reads back
+  unchanged, and none of its reports is skipped. That a save outlasts a power cut is left to Stet's
+  server/wal, and only tested here.
 
 **Rates**
 - Judged time is live exactly where every required counter was heard, and silent everywhere else.
@@ -199,8 +206,9 @@ has the main ones, and src/rule.stet has the rule for a coincidence.
   rate of coincidences is from their number and the length of the live time.
 - A counter's hits in live time, those set aside and those not yet judged add up to the hits that
   the desk has taken from it. The last are just the ones at or after "Judged until".
-- The time step is the largest that divides the times of the required counters' hits in live time.
-  There is one just when each of them has 20 such hits, and it's at least a hundredth of the window.
+- The time step is the largest power of ten, up to 1 s, that divides the times of the required
+  counters' hits in live time. It applies just when each of them has at least 20 such hits, and it's
+  at least a hundredth of the window.
 
 **Stretches,** given their length, whether or not the run is judged again
 - They follow each other from "Began" to the earlier of "Judged until" and the latest "Reported
@@ -211,23 +219,24 @@ has the main ones, and src/rule.stet has the rule for a coincidence.
 
 **Judging again**
 - "Judged until" moves back by the largest positive correction, but not past the start.
-- Up to then, a new desk with that window hears just what the run's own desk heard, and has just the
-  hits that it took and judged, with each time corrected. So what's proved above about coincidences,
-  live time and rates holds on the corrected times.
+- From "Began" until then, it uses just the heard time and the hits that the desk had judged, each
+  corrected. So what's proved above about coincidences, live time and rates holds for the corrected
+  times and the new window.
 - A counter's hits in live time, those set aside and those not yet judged still add up to the hits
   that were taken from it. The last are just the ones that are corrected to "Judged until" or later.
-- A correction that's accepted goes to the counter that it names, and the others get none. A
-  required counter's is a multiple of any time step that the run has with that window.
+- A correction that's accepted goes to the counter that was found by its name, and the others get
+  none. A required counter's is a multiple of any time step that the uncorrected run has with that
+  window.
 
-**Timing,** given two counters' corrected hits and the time when they were measured
-- Each row has just the pairs that it's nearest to, with a half going to the higher, for the hits
-  that have the whole stretch around them in that time.
-- The width is the window, rounded up to a multiple of any time step.
+**Timing,** given two counters' corrected hits, and the live time when both were heard
+- A hit of the first counter takes part just when that time covers all 41 rows around it. Each of
+  its pairs within the table is counted once, in the nearest row, with a half going to the higher.
+- The rows are a window apart, rounded up to a multiple of any time step.
 - The peak is the largest count. Of equals, it's the nearest to zero, and then the lower.
 
-**Photographs,** of those that were found
-- None is nearer to a time than the one that's chosen for it.
-- The best are just those taken within the track's life after a coincidence, each once and with the
+**Photographs,** of those that were found, given their times and the coincidences' in microseconds
+- None is nearer to a coincidence than the one that's chosen for it.
+- The best are just those taken within `--track-life` after a coincidence, each once and with the
   best coincidence that it may show. Those with more counters come first, and then those taken
   sooner.
 
@@ -235,6 +244,7 @@ has the main ones, and src/rule.stet has the rule for a coincidence.
 
 - That the counters, the window and the other options are the ones on the command line. Only
   `--delay` is proved to be.
+- Finding a counter by its name, in a report or in `--ahead`.
 - Reading `--ahead`, which options are refused, and the step that only shows after a correction.
 - That judging again with no change gives the plain report, and that looking leaves the journal as
   it was.
@@ -251,8 +261,8 @@ has the main ones, and src/rule.stet has the rule for a coincidence.
 - Adding up the counters' hits that aren't yet judged, and naming the counters that they wait for.
 - That deadlines do come, and that the delay only runs while the desk is listening.
 - Reading lines, all of `send` and `fake`, and that each answer goes to the line that it's for.
-- Finding photographs and their times, following links, cutting the list to `--best`, and all the
-  text that's printed.
+- Finding photographs and their times, turning a coincidence's time into microseconds to compare
+  with them, following links, cutting the list to `--best`, and all the text that's printed.
 - That a reopened run is the same as one that never stopped, and that answered reports outlast
   kills, power cuts and a failing disk, in simulation. test/run.sh also freezes and kills the real
   daemon, test/load.sh gives it a day's hits, and test/output.sh leaves its output unread.
