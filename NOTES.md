@@ -1,10 +1,7 @@
 # Notes
 
 ## Open questions
-- **Should a stretch's row show how much of it was silent?** The ticket doesn't mention silence, and
-  rule 5 keeps it out of every rate. So with `--every`, "A minute" is over the stretch's live time,
-  or `-` if it has none, while "For" is its whole length. A minute with 3 coincidences and 30 s of
-  silence reads `1 min 0 s`, 3 and 6.00, and only the table of silences says why.
+None.
 
 ## What must always hold
 1. No hit is counted in two coincidences.
@@ -80,5 +77,6 @@
   Only the suggestion is exact, and it's given even if it's a value that `--ahead` would refuse.
 - A stretch begins a whole number of lengths after the exact time when the run began, which may be
   partway through the second that's shown. A change of the local clock doesn't move it.
+- A stretch's row doesn't show its silent time. Only the table of silences does.
 - The latest "Reported until", which may end the last stretch, is that of any counter, optional ones
   included. If it's no later than "Began", there are no stretches.
