@@ -667,3 +667,56 @@ test "a stretch has to be a whole number of seconds, and at least one" {
     expect table_for("2000ms") == table_for("2s")
   })
 }
+
+// Both counters fire `early` times a second for nine minutes, and `late` times a second for one.
+// bottom is always 6.25 ms after top, so there are no coincidences.
+fn ten_minutes_at(early: Int, late: Int) -> List<Text> {
+  [("top", 1), ("bottom", 6251)].map(((name, offset)) => {
+    var line = "{name} @0 @600"
+    for whole in 0..600 {
+      rate = if whole < 540 { early } else { late }
+      for n in 0..rate {
+        line.add(" @{whole}.{((n * 1_000_000 + rate / 2) / rate + offset).zero_pad(6)}")
+      }
+    }
+
+    line
+  })
+}
+
+const unsteady_row = "Unsteady rates      chance is added up minute by minute\n"
+
+test "chance allows for a noisy minute, and the report says so" {
+  (late, by_chance) =
+    each((40, "179"), (80, "739 or fewer, since the window is too wide for these rates"))
+  with_machine(() => {
+    printed = report_on(ten_minutes_at(1, late))
+    expect printed.contains("\nExpected by chance  {by_chance}\n{unsteady_row}\nCounter ")
+    expect count_in(printed, "Coincidences") == 0
+    expect again("--window 1ms") == printed
+    _ = table_for("10s")
+  })
+}
+
+test "the figure for steady rates stays, unless the minutes add up to a tenth more and 1 more" {
+  (early, late, by_chance) = each((1, 3, "1.72"), (10, 10, "118"), (10, 20, "142"))
+  with_machine(() => {
+    printed = report_on(ten_minutes_at(early, late))
+    expect printed.contains("\nExpected by chance  {by_chance}\n\nCounter ")
+  })
+}
+
+test "a run that's judged again has its minutes on corrected times, and with the new window" {
+  with_machine(() => {
+    load_run(ten_minutes_at(1, 40))
+    expect again("--window 500us").contains("\nExpected by chance  92.8\n{unsteady_row}")
+
+    // Half of the noise moves into the minute before, which gives 8 × 0.120 + 48.4 + 88.9.
+    expect again("--ahead top=30s --ahead bottom=30s")
+      .contains("\nExpected by chance  138\n{unsteady_row}")
+
+    // This parts the two counters' noisy minutes.
+    parted = again("--ahead top=-1m")
+    expect row(parted, "Expected by chance") == "5.72" and row(parted, "Unsteady rates") is none
+  })
+}
