@@ -197,3 +197,37 @@ test "live time that's in scraps shorter than the step has all of its ticks" {
   desk.judge(1000 * second)
   expect chance(desk) is some(found) and (found.matches - 20.0 * 20.0 / 1000.0).abs() < 0.0001
 }
+
+// The rates are drawn afresh for each minute from the start, and the counters are often noisy
+// together. Some are silent for part of a minute, and the last minute may be cut short.
+fn desk_after_changing_noise(edit rng: random.Rng, step: Int) -> Desk {
+  required = List.filled_by(rng.between(2, 3), number => Name("c{number}"))
+  (window, start) = (rng.between(1, 4) * 1_000_000, rng.below(100) * second)
+  var desk = Desk.new(Setup { required, optional: [], window, start })
+  end = start + rng.between(90, 600) * second
+  for from in start..end by 60 * second {
+    is_noisy = rng.chance(0.2)
+    for counter in 0..required.size {
+      rate = if is_noisy or rng.chance(0.1) { rng.between(5, 60) } else { rng.below(3) }
+      seconds = min(if rng.chance(0.2) { rng.between(1, 59) } else { 60 }, (end - from) / second)
+      span = Span { from, to: from + seconds * second }
+      hits =
+        List.filled_by(seconds * rate, _ => Instant(rng.between(from, span.to - 1) / step * step))
+      _ = desk.receive(Report { counter, span, hits })
+    }
+
+    desk.judge(min(from + 60 * second, end))
+  }
+
+  desk
+}
+
+test "noise that's steady within each minute doesn't look like rays" (seed: u64) {
+  var rng = random.new(seed)
+  desk = desk_after_changing_noise(edit rng, each(1, 1_000_000))
+  shown = (chance(desk) else panic("there's live time")).matches
+
+  // The figure may be low by a tenth or by 1, and noise is never six deviations above its average.
+  average = max(1.1 * shown, shown + 1.0)
+  expect F64(desk.coincidences().size) < average + 6.0 * average.sqrt() + 6.0
+}
