@@ -1,7 +1,9 @@
 # Notes
 
 ## Open questions
-None.
+- **Should a long run show the sum of its minutes when that's less than a tenth higher?** As the
+  ticket asks, it doesn't. So noise can give up to a tenth more coincidences than the figure shown,
+  with no mark. At 10,000 by chance, that's ten standard deviations, which strains rule 15.
 
 ## What must always hold
 1. No hit is counted in two coincidences.
@@ -22,6 +24,7 @@ None.
     plain one.
 13. Every coincidence in the report is counted in exactly one row of the table of stretches.
 14. `--every` only adds that table. The rest of the report is the same with it or without it.
+15. Noise that's steady within each minute doesn't look like rays.
 
 ## Other rules
 - A coincidence needs every required counter. There's no "any two of three".
@@ -75,6 +78,8 @@ None.
   after it.
 - Corrections, windows, rows and peaks are shown rounded toward zero, like other lengths of time.
   Only the suggestion is exact, and it's given even if it's a value that `--ahead` would refuse.
+- The minutes for chance begin as stretches of `--every 1m` do. One with only a scrap of live time
+  can get their sum marked "or fewer", since a single hit there is a high rate.
 - A stretch begins a whole number of lengths after the exact time when the run began, which may be
   partway through the second that's shown. A change of the local clock doesn't move it.
 - A stretch's row doesn't show its silent time. Only the table of silences does.

@@ -77,13 +77,18 @@ Once a line is on the disk, it's answered:
 - **Time step** is the largest of 1 s, 100 ms and so on down to 1 ns that divides the times of all
   the required counters' hits in live time. It's shown, and allowed for, once each of them has 20
   such hits, if it's at least a hundredth of the window.
-- **Expected by chance** is for counters that fire independently, at steady rates. For two, it's
+- **Expected by chance** is for counters that fire independently. For two at steady rates, it's
   about 2 × window × one's rate × the other's × live time, less up to a tenth since no hit is used
   twice. If a required counter fires more than once in 20 windows, it's only an upper limit, and is
   marked "or fewer". Just short of that, it's about 1% too high for three or four required counters.
   With a time step, the mark is decided with the step added to the window. An unmarked figure is
   then within 5% of the average for any number of counters, and a marked one can be several times
   the average.
+- **Unsteady rates** is shown if the noise came and went. Chance is also worked out for each minute
+  from "Began", from that minute's own hits and live time, with the run's window and time step. If
+  those add up to more than the figure for steady rates, both by a tenth and by 1, their sum is shown
+  in its place. It's marked "or fewer" if any minute's figure would be. **Changes within a minute
+  aren't allowed for,** so shorter bursts of noise can still look like rays.
 - **Best photographs** were taken within `--track-life` after a coincidence. Those with more
   counters come first, and then those taken sooner. A photograph's time is its file's modification
   time, so copy with `cp -p`, and correct the camera's clock with `--camera-ahead`. A symbolic link

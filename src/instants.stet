@@ -1,6 +1,7 @@
 // Times, as whole nanoseconds. A Moment only has microseconds, and a fast counter needs better.
 
 pub const second = 1_000_000_000
+pub const minute = 60 * second
 
 // Nanoseconds since the start of 1970. The limit, in the year 2255, is about all that an Int holds.
 pub type Instant = Int where 0 <= it <= 9_000_000_000 * second

@@ -6,7 +6,7 @@
 part proofs/merging
 
 import ./backlog { Backlog, Hit }
-import ./instants { Instant, Step, all_time, second }
+import ./instants { Instant, Step, all_time, minute, second }
 import ./matching { Coincidence, Matcher }
 import ./rule { Rule }
 import ./setups { Setup }
@@ -51,6 +51,8 @@ pub type Desk {
   pub readonly judged_until: Instant,  // Nothing before this can change any more.
   // The largest step that divides the time of each required counter's hits in live time.
   pub readonly step: Step = second,
+  // Each required counter's hits in live time, for each minute that has any. The run's first is 0.
+  pub readonly hits_by_minute: Map<Int, List<Size>> = Map(),
   unjudged: Backlog,
   matcher: Matcher,
   pub readonly received: ProofOnly<List<Report>> = proof_only([]),
@@ -382,7 +384,11 @@ pub fn Desk.judge(edit self, deadline: Instant) {
     if @counters[..@setup.required.size].all(counter => counter.heard.has(hit.at)) {
       proof one_more_hit(@matcher.added, hit.counter, hit.at)
       @counters[hit.counter].live_hits += 1
-      if hit.counter < @setup.required.size { @step = instants.refine(@step, hit.at) }
+      if hit.counter < @setup.required.size {
+        @step = instants.refine(@step, hit.at)
+        count_in_minute(edit @hits_by_minute, @setup, hit)
+      }
+
       @matcher.add(hit.counter, hit.at)
     } else {
       proof one_more_hit(@set_aside, hit.counter, hit.at)
@@ -393,6 +399,12 @@ pub fn Desk.judge(edit self, deadline: Instant) {
 
   @matcher.judge_before(until)
   (@deadline, @judged_until) = (max(@deadline, deadline), until)
+}
+
+fn count_in_minute(edit hits_by_minute: Map<Int, List<Size>>, setup: Setup, hit: Hit) {
+  index = (hit.at - setup.start) / minute
+  edit counts = hits_by_minute.get_or_insert_by(index, () => List.filled(setup.required.size, 0))
+  counts[hit.counter] += 1
 }
 
 pub spec fn has_same_reports(a: [Counter], b: [Counter]) -> Bool {

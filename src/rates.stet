@@ -1,5 +1,5 @@
 // Live time, silent time, and the rates that are measured over the live time alone.
-import ./instants { Step, all_time, second }
+import ./instants { Step, all_time, minute, second }
 import ./merging { Desk, is_live }
 import ./setups { Window }
 import ./spans { Span, Spans }
@@ -124,20 +124,53 @@ pub fn step_matters(desk: Desk, step: Step, window: Window) -> Bool {
     and step * most_steps_in_window >= window
 }
 
-pub data Chance { matches: F64, is_overestimate: Bool }
+// `is_by_minute` says that the rates changed too much for one figure, so it's a sum of minutes.
+pub data Chance { matches: F64, is_overestimate: Bool, is_by_minute: Bool = false }
 
-// Returns how many coincidences to expect if the required counters fired at random, each at its
-// steady rate.
+// Some live time, and the number of hits in it on each required counter.
+data Sample { live: Spans, hits: List<Size> }
+
+// Returns how many coincidences to expect if the required counters fired at random, each at a rate
+// that's steady within each minute. Returns none if there's no live time.
 pub fn chance(desk: Desk) -> Chance? {
-  step = time_step(desk)
-  var per_window = List<F64>()
-  for number in 0..desk.setup.required.size {
-    per_window.push((try hit_rate(desk, number)) * in_seconds(desk.setup.window + (step else 0)))
+  (run, window, step) = (run_sample(desk), desk.setup.window, time_step(desk))
+  if run.live.parts.is_empty() { return none }
+  whole = steady_chance(run, window, step)
+
+  // A minute with no hits would add nothing.
+  minutes = desk.hits_by_minute.keys()
+    .map(index => steady_chance(minute_sample(desk, run.live, index), window, step))
+  sum = minutes.sum(each => each.matches)
+  if sum < max(1.1 * whole.matches, whole.matches + 1.0) { return whole }
+  Chance {
+    matches: sum,
+    is_overestimate: minutes.any(each => each.is_overestimate),
+    is_by_minute: true,
   }
+}
+
+fn run_sample(desk: Desk) -> Sample {
+  hits = desk.counters[..desk.setup.required.size].map(counter => counter.live_hits)
+  Sample { live: live_time(desk), hits }
+}
+
+// `live` is the whole run's live time.
+fn minute_sample(desk: Desk, live: Spans, index: Int) -> Sample {
+  from = desk.setup.start + index * minute
+  span = Span { from, to: min(from + minute, desk.judged_until) }
+  Sample { live: live.within(span), hits: desk.hits_by_minute[index] }
+}
+
+// Returns the figure for a sample in which each counter fired at one steady rate.
+fn steady_chance(sample: Sample, window: Window, step: Step?) -> Chance {
+  nanos = sample.live.length()
+  per_window = sample.hits.map(count => {
+    F64(count) / in_seconds(nanos) * in_seconds(window + (step else 0))
+  })
 
   is_crowded = per_window.any(hits => hits > crowded_hits_per_window)
-  matches = if step is some(nanos) {
-    matches_on_ticks(desk, nanos, is_crowded)
+  matches = if step is some(tick) {
+    matches_on_ticks(sample, window, tick, is_crowded)
   } else {
     each_window = if is_crowded {
       most_matches(per_window, per_window.map(hits => -(-hits).expm1()))
@@ -145,7 +178,7 @@ pub fn chance(desk: Desk) -> Chance? {
       likely_matches(per_window)
     }
 
-    each_window * (F64(live_time(desk).length()) / F64(desk.setup.window))
+    each_window * (F64(nanos) / F64(window))
   }
 
   Chance { matches, is_overestimate: is_crowded }
@@ -153,11 +186,10 @@ pub fn chance(desk: Desk) -> Chance? {
 
 // With a time step, hits only fall on its multiples, the ticks, and a counter has at most one at
 // each. A window holds the tick that opens it and `reach` more.
-fn matches_on_ticks(desk: Desk, step: Step, is_crowded: Bool) -> F64 {
-  ticks = F64(live_time(desk).tick_count(step))
-  reach = desk.setup.window / step
-  per_tick =
-    desk.counters[..desk.setup.required.size].map(counter => F64(counter.live_hits) / ticks)
+fn matches_on_ticks(sample: Sample, window: Window, step: Step, is_crowded: Bool) -> F64 {
+  ticks = F64(sample.live.tick_count(step))
+  reach = window / step
+  per_tick = sample.hits.map(count => F64(count) / ticks)
   each_tick = if is_crowded {
     most_matches(per_tick, per_tick.map(odds => fires_within(reach + 1, odds)))
   } else {

@@ -23,7 +23,7 @@ test "a required counter's silence is left out of every rate, and an optional on
   desk.judge(100 * second)
 
   expect live_time(desk).length() == 80 * second
-  expect silent_time(desk).parts == [Span { from: 40 * second, to: 60 * second }]
+  expect silent_time(desk).parts == [Span { from: 40 * second, to: minute }]
   expect [0, 1, 2].map(number => hit_rate(desk, number)) == [2.0 / 80.0, 4.0 / 80.0, 3.0 / 30.0]
 
   // The textbook's figure is twice the window, times both rates and the live time.
@@ -75,8 +75,8 @@ test "with a crowded window, the figure is marked as too high" {
 fn desk_after_noise(per_second: [Int], minutes: Int, step: Int = 1) -> Desk {
   var desk = new_desk(List.filled_by(per_second.size, number => Name("c{number}")))
   var rng = random.new(7)
-  for minute in 0..minutes {
-    span = Span { from: minute * 60 * second, to: (minute + 1) * 60 * second }
+  for index in 0..minutes {
+    span = Span { from: index * minute, to: (index + 1) * minute }
     for counter, rate in per_second {
       hits =
         List.filled_by(60 * rate, _ => Instant(rng.between(span.from, span.to - 1) / step * step))
@@ -155,8 +155,9 @@ test "with any time step, chance is within 5% of the true average, or marked and
   hit_counts =
     List.filled_by(counters, _ => if rng.chance(0.8) { rng.between(fewest, most) } else { fewest })
 
-  expected =
-    chance(desk_with_ticks(hit_counts, ticks, step, window)) else panic("there's live time")
+  // This is the figure for steady rates, which doesn't depend on where the hits are.
+  desk = desk_with_ticks(hit_counts, ticks, step, window)
+  expected = steady_chance(run_sample(desk), window, time_step(desk))
   odds = hit_counts.map(count => F64(count) / F64(ticks))
   ratio = expected.matches / (model.coincidences_per_tick(odds, reach) * F64(ticks))
   expect if expected.is_overestimate { ratio >= 1.0 } else { 0.95 <= ratio <= 1.05 }
@@ -205,7 +206,7 @@ fn desk_after_changing_noise(edit rng: random.Rng, step: Int) -> Desk {
   (window, start) = (rng.between(1, 4) * 1_000_000, rng.below(100) * second)
   var desk = Desk.new(Setup { required, optional: [], window, start })
   end = start + rng.between(90, 600) * second
-  for from in start..end by 60 * second {
+  for from in start..end by minute {
     is_noisy = rng.chance(0.2)
     for counter in 0..required.size {
       rate = if is_noisy or rng.chance(0.1) { rng.between(5, 60) } else { rng.below(3) }
@@ -216,7 +217,7 @@ fn desk_after_changing_noise(edit rng: random.Rng, step: Int) -> Desk {
       _ = desk.receive(Report { counter, span, hits })
     }
 
-    desk.judge(min(from + 60 * second, end))
+    desk.judge(min(from + minute, end))
   }
 
   desk
@@ -230,4 +231,29 @@ test "noise that's steady within each minute doesn't look like rays" (seed: u64)
   // The figure may be low by a tenth or by 1, and noise is never six deviations above its average.
   average = max(1.1 * shown, shown + 1.0)
   expect F64(desk.coincidences().size) < average + 6.0 * average.sqrt() + 6.0
+}
+
+test "a minute's figure has its own live time and the run's step, wherever the run began" {
+  start = 7 * second + second / 2
+  var desk = Desk.new(Setup { required: ["a", "b"], optional: ["side"], window: 1000, start })
+
+  // Both fire 100 times in the last second of the first minute, and 19 times in the first second of
+  // the next, which is otherwise silent. Only the optional counter fires in the third.
+  hits = List.filled_by(119, n => Instant(start + 59 * second + n * 10_000_000))
+  for counter in 0..2 {
+    _ = desk.receive(Report { counter, span: Span { from: start, to: start + 61 * second }, hits })
+    tell(edit desk, counter, 150, 151, [])
+  }
+
+  tell(edit desk, 2, 150, 151, [150])
+  desk.judge(151 * second)
+
+  // With a step that's longer than the window, it's one's hits times the other's, over the ticks.
+  // That's doubled for the second minute, whose figure is only an upper limit.
+  expected = 100.0 * 100.0 / 6000.0 + 2.0 * 19.0 * 19.0 / 100.0
+  expect time_step(desk) == 10_000_000
+  expect chance(desk) is some(found)
+    and (found.matches - expected).abs() < 0.0001
+    and found.is_by_minute
+    and found.is_overestimate
 }

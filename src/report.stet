@@ -28,9 +28,10 @@ fn summary(view: View, local: Zone) -> Text {
   var count = "{found.count}", by_chance = "unknown, with no live time"
   if per_minute(found) is some(rate) { count.add(", or {rate} a minute") }
 
-  if rates.chance(desk) is some(chance) {
-    by_chance = figure(chance.matches)
-    if chance.is_overestimate {
+  chance = rates.chance(desk)
+  if chance is some(expected) {
+    by_chance = figure(expected.matches)
+    if expected.is_overestimate {
       by_chance.add(" or fewer, since the window is too wide for these rates")
     }
   }
@@ -47,6 +48,10 @@ fn summary(view: View, local: Zone) -> Text {
   if rates.time_step(desk) is some(step) { rows.push(["Time step", wording.length(step)]) }
   rows.push(["Coincidences", count])
   rows.push(["Expected by chance", by_chance])
+  if chance?.is_by_minute == true {
+    rows.push(["Unsteady rates", "chance is added up minute by minute"])
+  }
+
   unicode.format_table(rows, [])
 }
 
