@@ -720,3 +720,36 @@ test "a run that's judged again has its minutes on corrected times, and with the
     expect row(parted, "Expected by chance") == "5.72" and row(parted, "Unsteady rates") is none
   })
 }
+
+test ".heif and .pef are pictures, and whatever else is in the folder is named" {
+  with_machine(() => {
+    load_run(["top @0 @100 @10.5", "bottom @0 @100 @10.5"])
+    for (name, ms) in [
+      ("100CANON/a.jpg", 10_550),
+      ("b.heif", 10_600),
+      ("c.PEF", 10_700),
+      ("far.jpg", 65_000),
+      ("notes.txt", 0),
+      (".DS_Store", 0),
+    ] {
+      add_file("photos/{name}", Moment.from_seconds(new_year) + ms * 1ms)
+    }
+
+    CommandResult { exit_code, stdout, stderr } = run_command("report run --photos photos")
+    expect stdout.ends_with("  b.heif, 100 ms after\n") and stdout.contains("""
+      b.heif            100 ms after #1  top+bottom
+      c.PEF             200 ms after #1  top+bottom
+
+
+      """)
+    subfolder = "desk: left out \"photos/100CANON\": subfolders aren't searched\n"
+    expect stderr == subfolder + not_a_picture("notes.txt") and exit_code == 0
+
+    for n in 10..22 { write_file("photos/0{n}.txt", "") }
+    files = List.filled_by(9, n => not_a_picture("0{10 + n}.txt")).join("")
+    expect run_command("report run --photos photos")
+      == CommandResult { stdout, stderr: "{subfolder}{files}desk: left out 4 more\n" }
+  })
+}
+
+fn not_a_picture(name: Str) -> Text { "desk: left out \"photos/{name}\": it isn't a picture\n" }
