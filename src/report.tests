@@ -363,11 +363,8 @@ test "links give the report that copies would, and each one that's left out is n
         add_file("photos/{name.text}", taken)
       }
 
-      if entry.is_file {
-        add_file("copies/{name.text}", taken)
-      } else if name.is_photo {
-        left_out.push(name.text)
-      }
+      if entry.is_file { add_file("copies/{name.text}", taken) }
+      if name is not :hidden and not (entry.is_file and name.is_photo) { left_out.push(name.text) }
     }
 
     linked = run_command("report run --photos photos")
@@ -753,3 +750,59 @@ test ".heif and .pef are pictures, and whatever else is in the folder is named" 
 }
 
 fn not_a_picture(name: Str) -> Text { "desk: left out \"photos/{name}\": it isn't a picture\n" }
+
+type Kind = file | folder | pipe | link | broken_link
+
+fn add_entry(path: Str, kind: Kind, taken: Moment) {
+  match kind {
+    :file => add_file(path, taken)
+    :folder => add_file("{path}/inside.jpg", taken)
+    :link => add_link(path, ".original")
+    :broken_link => add_link(path, "gone")
+    :pipe => expect main_host().run_function(() => {
+      file_details.make_pipe(system.any_path(path), 0o600) catch _ { return false }
+      true
+    })
+  }
+}
+
+test "everything in the folder is a photograph, named, counted or hidden" (seed: u64) {
+  var rng = random.new(seed)
+  with_machine(() => {
+    load_run(["top @0 @10 @2", "bottom @0 @10 @2"])
+    taken = Moment.from_seconds(new_year + 3)
+    add_file("photos/.original", taken)
+
+    var used = List<Text>(), folders = List<Text>(), others = List<Text>(), links = List<Text>()
+    for n in 0..rng.below(40) {
+      (is_hidden, is_picture) = (rng.chance(0.2), rng.chance(0.5))
+      endings: List<Str> = if is_picture {
+        [".jpg", ".HEIF", ".pef"]
+      } else {
+        ["", ".txt", ".jpg~"]
+      }
+
+      name = "{if is_hidden { "." } else { "" }}{rng.below(100)}-{n}{endings[rng.below(3)]}"
+      kind = Kind.all[rng.below(Kind.all.size)]
+      add_entry("photos/{name}", kind, taken)
+      if is_hidden { continue }
+      match kind {
+        :folder => folders.push(name)
+        :file | :link if is_picture => used.push(name)
+        :broken_link if is_picture => links.push(name)
+        else => others.push(name)
+      }
+    }
+
+    CommandResult { exit_code, stdout, stderr } =
+      run_command("report run --photos photos --best 40")
+    expect exit_code == 0 and stdout.count("after #1") == used.size
+    for name in used { expect row(stdout, name) is not none }
+
+    left_out = folders.sorted() + others.sorted()
+    var expected = left_out.first_items(10).map(name => "photos/{name}")
+    expected.append(links.sorted().map(name => "photos/{name}"))
+    if left_out.size > 10 { expected.push("desk: left out {left_out.size - 10} more") }
+    expect stderr.lines().map(line => "{line.split('"').get(1) else line}") == expected
+  })
+}
