@@ -25,6 +25,7 @@
 13. Every coincidence in the report is counted in exactly one row of the table of stretches.
 14. `--every` only adds that table. The rest of the report is the same with it or without it.
 15. Noise that's steady within each minute doesn't look like rays.
+16. Nothing in the photographs' folder is left out unmentioned, unless it's hidden.
 
 ## Other rules
 - A coincidence needs every required counter. There's no "any two of three".
@@ -66,7 +67,12 @@
 - A journal that has been cut short reads as a run that stopped earlier.
 - A photograph's time is its modification time. EXIF isn't read.
 - A photograph's name has a picture's extension, and isn't hidden. For a link that's the link's own
-  name, and it may lead anywhere on the machine. One that's left out doesn't change the exit code.
+  name, and it may lead anywhere on the machine. Nothing that's left out changes the exit code.
+- The pictures' extensions, in either case, are jpg, jpeg, png, gif, bmp, webp, heic, heif, avif, tif,
+  tiff, pgm, ppm, dng, cr2, cr3, nef, arw, raf, orf, pef and rw2.
+- Only a link with a picture's name is followed, or can be a bad link. Any other is named like a file
+  that isn't a picture, even if it leads to a folder. Names are in the order of their bytes, and bad
+  links come after the ten.
 - Of two photographs that are equally near, the later is listed.
 - Times are shown in the machine's time zone.
 - An optional counter's correction moves "Judged until" back, as a required one's does.

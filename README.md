@@ -94,6 +94,9 @@ Once a line is on the disk, it's answered:
   time, so copy with `cp -p`, and correct the camera's clock with `--camera-ahead`. A symbolic link
   to a regular file counts, with the link's name and that file's time. One that leads to nothing
   that can be examined, or to something else, is left out and named on standard error.
+- **The rest of that folder** is named there too, unless it's hidden: subfolders, which aren't
+  searched, and then whatever isn't a picture, each in order of name. After ten, it says how many more
+  there are. Bad links are all named, apart from those ten.
 
 A day of three counters at 10 hits a second takes about 20 MB of disk, and a second to report on.
 

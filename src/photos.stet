@@ -4,7 +4,10 @@ import ./instants
 import ./matching { Coincidence }
 
 const extensions =
-  "jpg jpeg png gif bmp webp heic avif tif tiff pgm ppm dng cr2 cr3 nef arw raf orf rw2"
+  "jpg jpeg png gif bmp webp heic heif avif tif tiff pgm ppm dng cr2 cr3 nef arw raf orf pef rw2"
+
+// Of the things that are left out, this many are named, as well as every bad link.
+const most_named = 10
 
 pub data Photo { name: Text, taken: Moment }
 
@@ -18,29 +21,57 @@ pub fn Album.new(photos: [Photo]) -> Album {
 }
 
 // A photograph was taken when its file was last modified, less how far the camera's clock is ahead.
-// A link has its own name, and the time of the file that it leads to.
+// A link has its own name, and the time of the file that it leads to. Whatever else is there is
+// logged, unless it's hidden.
 pub fn read_album(folder: Path, camera_ahead: Duration) -> Album {
   // A link may lead anywhere, so no file is opened.
   claim never uses files except [io.list, io.stat]
 
-  var photos = List<Photo>()
+  var photos = List<Photo>(), left_out = LeftOut {}
   for entry in io.list(folder) {
-    if not is_photo(entry.name) { continue }
-    stat = if entry.stat.kind is :link {
+    if is_hidden(entry.name) { continue }
+    stat = if entry.stat.kind is :link and is_photo(entry.name) {
       linked_file(folder, entry.name) catch e {
-        Log.line("desk: left out the link {e}")
+        left_out.bad_links.push(e)
         continue
       }
     } else {
       entry.stat
     }
 
-    if stat.kind is :file {
-      photos.push(Photo { name: entry.name, taken: stat.modified.moment() - camera_ahead })
+    match stat.kind {
+      :file if is_photo(entry.name) => {
+        photos.push(Photo { name: entry.name, taken: stat.modified.moment() - camera_ahead })
+      }
+      :folder => left_out.subfolders.push(entry.name)
+      else => left_out.others.push(entry.name)
     }
   }
 
+  left_out.log(folder)
   Album.new(photos)
+}
+
+// What isn't a photograph and isn't hidden. Each list is in order of name, as the folder's is.
+type LeftOut {
+  subfolders: List<Text> = [],
+  others: List<Text> = [],
+  bad_links: List<io.Error> = [],
+}
+
+fn LeftOut.log(self, folder: Path) {
+  names = @subfolders + @others
+  for index, name in names.first_items(most_named) {
+    path: Text = "{folder}/{name}"
+    if index < @subfolders.size {
+      Log.line("desk: left out {path}: subfolders aren't searched")
+    } else {
+      Log.line("desk: left out {path}: it isn't a picture")
+    }
+  }
+
+  for link in @bad_links { Log.line("desk: left out the link {link}") }
+  if names.size > most_named { Log.line("desk: left out {names.size - most_named} more") }
 }
 
 // Fails unless the link leads to a regular file.
@@ -54,9 +85,11 @@ fn linked_file(folder: Path, name: Str) -> io.Stat {
   }
 }
 
+fn is_hidden(name: Str) -> Bool { name.starts_with(".") }
+
 fn is_photo(name: Str) -> Bool {
   (_, some(extension)) = name.cut_last('.') else return false
-  not name.starts_with(".") and extensions.words().has(extension.lower_ascii())
+  not is_hidden(name) and extensions.words().has(extension.lower_ascii())
 }
 
 // Of two that are equally near, it picks the later, since a track can only be seen after its ray.

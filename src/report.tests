@@ -84,6 +84,7 @@ test "a whole report" {
         2  2027-03-01 08:59:40.000000  top+bottom+side   20 µs  b.JPG, 1 s after
 
         """,
+      stderr: not_a_picture("notes.txt"),
     }
   })
 }
@@ -739,7 +740,7 @@ test ".heif and .pef are pictures, and whatever else is in the folder is named" 
 
 
       """)
-    subfolder = "desk: left out \"photos/100CANON\": subfolders aren't searched\n"
+    subfolder = "desk: left out photos/100CANON: subfolders aren't searched\n"
     expect stderr == subfolder + not_a_picture("notes.txt") and exit_code == 0
 
     for n in 10..22 { write_file("photos/0{n}.txt", "") }
@@ -749,7 +750,7 @@ test ".heif and .pef are pictures, and whatever else is in the folder is named" 
   })
 }
 
-fn not_a_picture(name: Str) -> Text { "desk: left out \"photos/{name}\": it isn't a picture\n" }
+fn not_a_picture(name: Str) -> Text { "desk: left out photos/{name}: it isn't a picture\n" }
 
 type Kind = file | folder | pipe | link | broken_link
 
@@ -800,9 +801,14 @@ test "everything in the folder is a photograph, named, counted or hidden" (seed:
     for name in used { expect row(stdout, name) is not none }
 
     left_out = folders.sorted() + others.sorted()
-    var expected = left_out.first_items(10).map(name => "photos/{name}")
-    expected.append(links.sorted().map(name => "photos/{name}"))
+    var expected = left_out.first_items(10).map(name => "desk: left out photos/{name}")
+    expected.append(links.sorted().map(name => "desk: left out the link photos/{name}"))
     if left_out.size > 10 { expected.push("desk: left out {left_out.size - 10} more") }
-    expect stderr.lines().map(line => "{line.split('"').get(1) else line}") == expected
+
+    // The log only puts quotes around a name that needs them.
+    expect stderr.replace("\"", "")
+        .lines()
+        .map(line => line.split_text(": ").list()[..2].join(": "))
+      == expected
   })
 }
