@@ -156,3 +156,39 @@ test "a report whose answer was lost isn't taken for another reader's" {
     expect top.wait_for_exit(5s) == 0
   })
 }
+
+fn gap_logged(name: Str, line: Int, length: Str) -> Text {
+  "{name}: line {line} is {length} later than the one before, so that time counts as silent. "
+    + "A counter that was listening needs `alive` lines or a larger --max-gap\n"
+}
+
+fn send_recording(arguments: Str, input: Str) -> CommandResult {
+  run_command("send run {arguments}", input: with_times(input, scenes.new_year))
+}
+
+const slow_hits = "@1\n@5\n@30\n@40\n@60\n"
+
+test "each long gap is logged, and without any alive line the exit code says so too" {
+  with_machine(() => {
+    _ = start_desk("top bottom --delay 5s", scenes.new_year)
+    expect send_recording("top", slow_hits) == CommandResult {
+      exit_code: 1,
+      stderr: gap_logged("top", 3, "25 s") + gap_logged("top", 5, "20 s"),
+    }
+
+    expect send_recording("bottom", "alive @0\n{slow_hits}")
+      == CommandResult { stderr: gap_logged("bottom", 4, "25 s") + gap_logged("bottom", 6, "20 s") }
+
+    wait(7s)
+    printed = run_command("report run").stdout
+    expect printed.contains("\nLive time           14 s\n")
+      and printed.contains("\nCoincidences        5, ")
+  })
+}
+
+test "a larger --max-gap leaves nothing to log" {
+  with_machine(() => {
+    _ = start_desk("top bottom --delay 5m", scenes.new_year)
+    expect send_recording("top --max-gap 30s", slow_hits) == CommandResult {}
+  })
+}
