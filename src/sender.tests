@@ -1,5 +1,7 @@
 import net
 import server/scenarios { CommandResult, main_host, run_command, start_command, wait }
+import ./instants
+import ./journal
 import ./scenes { start_desk, with_machine, with_times }
 
 with scenarios
@@ -190,5 +192,34 @@ test "a larger --max-gap leaves nothing to log" {
   with_machine(() => {
     _ = start_desk("top bottom --delay 5m", scenes.new_year)
     expect send_recording("top --max-gap 30s", slow_hits) == CommandResult {}
+  })
+}
+
+// How much later each line is than the one before, around a --max-gap of 3 s.
+type Later = Int where 0 <= it <= 6
+
+test "no time between two lines goes silent without a word" (steps: List<(Later, Bool)>) {
+  var input = "", logged = "", at = 0, is_heard = List<Bool>()
+  for index, (later, is_hit) in steps {
+    if index > 0 {
+      at += later
+      is_heard.grow_to(at, later <= 3)
+      if later > 3 { logged.add(gap_logged("top", index + 1, "{later} s")) }
+    }
+
+    input.add(if is_hit { "@{at}\n" } else { "alive @{at}\n" })
+  }
+
+  with_machine(() => {
+    _ = start_desk("top bottom --delay 5m", scenes.new_year)
+    is_misleading = is_heard.has(false) and not input.contains("alive")
+    expect send_recording("top --max-gap 3s", input)
+      == CommandResult { exit_code: Int(is_misleading), stderr: logged }
+
+    desk = main_host().run_function(() => journal.read_run("run") catch e { panic("{e}") })
+    for whole, expected in is_heard {
+      middle = (scenes.new_year + whole) * instants.second + instants.second / 2
+      expect desk.counters[0].heard.has(middle) == expected
+    }
   })
 }
