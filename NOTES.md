@@ -57,7 +57,10 @@
 - `send` vouches for the time between two lines, unless they're more than `--max-gap` apart or a
   line between them can't be read. It skips and logs a hit that's up to `--max-gap` earlier than the
   line before, and that hit's time stays live. It starts afresh from one that's earlier still.
-- `send` exits with 1 if any of its input wasn't used, or it couldn't reach the desk for
+- The gap that `send` logs is from the last line that it went by. So it passes over a line that's
+  blank, unreadable or a repeat, or up to `--max-gap` earlier. A line that's just 1 ns too long after
+  a hit is logged though its time stays live, since the hit vouches for its own nanosecond.
+- `send` also exits with 1 if any of its input wasn't used, or it couldn't reach the desk for
   `--retry-for`. But if a desk took a report and stopped without answering, `send` takes `repeated`
   for that report to mean that it was saved.
 - `send` waits for a frozen desk's answer without limit. It reads no input while it waits for a

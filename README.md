@@ -39,6 +39,11 @@ isn't taken for a silent one:
     1799216919.402113
     alive 1799216920
 
+If a line is more than `--max-gap` later than the one before, which is 10 s unless you set it, the
+time between them is silent, and `send` logs the line's number and the gap. **So a slow counter with
+no `alive` lines has a rate that reads too high,** since its quietest times are left out. If the input
+had such a gap and no `alive` line at all, `send` exits with 1.
+
 The counters have to use the desk's clock. Coarse times make more matches by chance, and the report
 allows for that if all the required counters round to the same power of ten, such as whole
 milliseconds. **It doesn't recognize other kinds of coarseness,** such as steps of 4 ms, or counters

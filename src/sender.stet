@@ -9,6 +9,7 @@ import tasks
 import ./protocol { Refusal }
 import ./setups { Name }
 import ./stream { Stream }
+import ./wording
 
 const retry_interval = 200ms
 
@@ -21,9 +22,11 @@ type Sender {
   retry_for: Duration,
   last_answer: Text = "ok",
   is_all_used: Bool = true,
+  has_long_gap: Bool = false,
 }
 
-// Returns whether all of the input was used. It fails if it can't reach the desk for `retry_for`.
+// Returns false if some of the input wasn't used, or if it had a long gap and no `alive` line. It
+// fails if it can't reach the desk for `retry_for`.
 pub fn send(folder: Path, counter: Name, max_gap: Duration, retry_for: Duration) -> Bool {
   var sender = Sender { counter, socket: protocol.socket_in(folder), retry_for }
   var input = Stream.new(max_gap), lines = LineReader.new(protocol.max_line_bytes)
@@ -38,7 +41,8 @@ pub fn send(folder: Path, counter: Name, max_gap: Duration, retry_for: Duration)
     sender.deliver(Batch { unanswered: Deque.of(reports) })
   }
 
-  sender.is_all_used
+  // Without those lines, only the time when a slow counter was busiest is live.
+  sender.is_all_used and (input.has_alive_line or not sender.has_long_gap)
 }
 
 fn Sender.read_lines(
@@ -55,12 +59,20 @@ fn Sender.read_lines(
 
       // A time that was cut off would still read as a time.
       if not lines.line_with_ending().ends_with("\n") { fail input.lose_track() }
-      input.read_line(lines.line())
+      if input.read_line(lines.line()) is some(gap) { @note_gap(lines.number, gap) }
     } catch bad {
       @log("skipped line {lines.number}: {bad.reason}")
       @is_all_used = false
     }
   }
+}
+
+fn Sender.note_gap(edit self, line_number: Int, nanos: Int) {
+  @has_long_gap = true
+  length = system.unquoted_line(wording.length(nanos))
+  advice: LogLine = "A counter that was listening needs `alive` lines or a larger --max-gap"
+  gap: LogLine = "line {line_number} is {length} later than the one before"
+  @log("{gap}, so that time counts as silent. {advice}")
 }
 
 fn Sender.deliver(edit self, take batch: Batch) {

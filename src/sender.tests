@@ -49,7 +49,7 @@ test "skipped lines and unused reports are logged, and the exit code says so" {
       stderr: """
         top: skipped line 2: expected TIME or `alive TIME`, and the end of the line
         top: skipped line 4: the hit is earlier than the line before
-        top: a report was refused: TO is further ahead of the desk's clock than the allowed delay
+        {gap_logged("top", 5, "9 min 8 s")}top: a report was refused: TO is further ahead of the desk's clock than the allowed delay
         top: reports are being used again
         top: skipped line 7: expected TIME or `alive TIME`, and the end of the line
 

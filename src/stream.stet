@@ -14,8 +14,10 @@ pub table BadLine | reason: LogLine {
 
 pub type Stream {
   max_gap: Duration,
-  until: Instant? = none,  // Where the last line left off, if the next can carry on from it.
+  until: Instant? = none,   // Where the last line left off, if the next can carry on from it.
+  latest: Instant? = none,  // The time on the last line that wasn't passed over.
   last_hit: Instant? = none,
+  pub readonly has_alive_line: Bool = false,
   pieces: List<Piece> = [],
 }
 
@@ -23,13 +25,18 @@ pub type Stream {
 // may have been unplugged, or its clock may have jumped.
 pub fn Stream.new(max_gap: Duration) -> Stream { Stream { max_gap } }
 
-pub fn Stream.read_line(edit self, line: [u8]) {
+// Returns how many nanoseconds later the line is than the one before, if that's over `max_gap`.
+pub fn Stream.read_line(edit self, line: [u8]) -> Int? {
+  previous = @latest
   match line.words().list() {
     [] => {}
     [word, time] if word == "alive" => @note_alive(instants.parse(time) else fail @lose_track())
     [time] => @note_hit(instants.parse(time) else fail @lose_track())
     else => fail @lose_track()
   }
+
+  gap = (try @latest) - (try previous)
+  if @is_too_long(gap) { gap } else { none }
 }
 
 // A line that can't be read may have been a hit, so the time around it isn't vouched for.
@@ -42,9 +49,12 @@ pub fn Stream.lose_track(edit self) -> BadLine {
 pub fn Stream.take_pieces(edit self) -> List<Piece> { replace(edit @pieces, []) }
 
 fn Stream.note_alive(edit self, at: Instant) {
+  @has_alive_line = true
   from = @start_of_span(at)
+  if at < from { return }
+
   if from < at { @add(Span { from, to: at }, []) }
-  @until = max(from, at)
+  (@until, @latest) = (at, at)
 }
 
 fn Stream.note_hit(edit self, at: Instant) {
@@ -54,16 +64,14 @@ fn Stream.note_hit(edit self, at: Instant) {
   if at < from { fail BadLine.out_of_order }
 
   @add(Span { from, to }, [at])
-  (@until, @last_hit) = (to, at)
+  (@until, @latest, @last_hit) = (to, at, at)
 }
 
 fn Stream.start_of_span(self, at: Instant) -> Instant {
-  if @until is some(until) and (at - until).abs().ceil_div(1000) * 1us <= @max_gap {
-    until
-  } else {
-    at
-  }
+  if @until is some(until) and not @is_too_long((at - until).abs()) { until } else { at }
 }
+
+fn Stream.is_too_long(self, nanos: Int) -> Bool { nanos.ceil_div(1000) * 1us > @max_gap }
 
 fn Stream.add(edit self, span: Span, hits: [Instant]) {
   if edit @pieces.last() is some(last) and last.span.to == span.from {

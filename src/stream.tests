@@ -4,7 +4,7 @@ import ./instants { second }
 fn pieces_of(lines: [Str]) -> List<Text> {
   var stream = Stream.new(10s), shown = List<Text>()
   for line in lines {
-    stream.read_line(line) catch bad { shown.push(bad.name) }
+    _ = stream.read_line(line) catch bad { shown.push(bad.name) }
   }
 
   for piece in stream.take_pieces() {
@@ -42,6 +42,28 @@ test "one wild time doesn't spoil the lines after it" {
   expect pieces_of(["1", "5000", "3", "4"]) == ["1-1+ [1]", "5000-5000+ [5000]", "3-4+ [3, 4]"]
 }
 
+// Returns the number of each line that's said to follow a long gap, and that gap in nanoseconds.
+fn gaps_in(lines: [Str]) -> List<(Int, Int)> {
+  var stream = Stream.new(10s), gaps = List<(Int, Int)>()
+  for index, line in lines {
+    if (stream.read_line(line) catch _ { none }) is some(gap) { gaps.push((index + 1, gap)) }
+  }
+
+  gaps
+}
+
+test "a gap is long once it's over the limit, and only if it goes forward" {
+  expect gaps_in(["1", "11", "alive 21", "31"]).is_empty()
+  expect gaps_in(["alive 1", "11.000000001"]) == [(2, 10 * second + 1)]
+  expect gaps_in(["1", "5000", "3", "4", "20"]) == [(2, 4999 * second), (5, 16 * second)]
+}
+
+test "a gap is measured from the last line that wasn't passed over" {
+  between = each("", "noise", "12", "alive 12", "20")
+  expect gaps_in(["20", between, "25"]).is_empty()
+  expect gaps_in(["20", between, "35"]) == [(3, 15 * second)]
+}
+
 test "however the lines are batched, the pieces join up and have every hit" (
   steps: List<(u8, Bool, Bool)>,
 ) {
@@ -49,7 +71,7 @@ test "however the lines are batched, the pieces join up and have every hit" (
   for (step, is_hit, ends_batch) in steps {
     at += 1 + Int(step)
     if is_hit { hits.push(at) }
-    stream.read_line("{if is_hit { "" } else { "alive " }}{instants.format(at)}")
+    _ = stream.read_line("{if is_hit { "" } else { "alive " }}{instants.format(at)}")
     if ends_batch { pieces.append(stream.take_pieces()) }
   }
 
