@@ -129,3 +129,29 @@ test "looking changes nothing, and gives the same whether or not the desk is run
     expect not saved.has(none) and journal.map(path => read_file_bytes(path)) == saved
   })
 }
+
+test "a wide window leads step by step to the correction, and never says that all is well" {
+  top = List.filled_by(300, n => "@{10 + n}.500001").join(" ")
+  with_machine(() => {
+    load_run(["top @0 @320 {top}", "bottom @0 @320 {top.replace(".500", ".543")}"])
+    for (options, peak, next) in [
+      ("--window 100ms", "0", "Look closer with --ahead bottom=0s --window 10ms"),
+      (
+        "--ahead bottom=0s --window 10ms",
+        "40 ms",
+        "Look closer with --ahead bottom=40ms --window 1ms",
+      ),
+      ("--ahead bottom=40ms --window 1ms", "3 ms", "Try --ahead bottom=43ms"),
+      ("--window 4ms", "44 ms", "Look closer with --ahead bottom=44ms --window 1ms"),
+    ] {
+      expect lines_under(timing_with(options))
+        == ["bottom: peak at {peak}, with 300 pairs against a median of 0. {next}"]
+    }
+
+    expect run_command("report run --ahead bottom=43ms").stdout
+      .contains("\nCoincidences        300,")
+    for options in ["", "--window 2ms"] {
+      expect lines_under(timing_with(options)) == ["bottom: no clear peak"]
+    }
+  })
+}
