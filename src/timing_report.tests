@@ -1,3 +1,4 @@
+import random
 import server/scenarios { CommandResult, read_file_bytes, run_command }
 import ./scenes { coarse_times, each_second, late_cable, load_run, start_desk, with_machine }
 
@@ -153,5 +154,35 @@ test "a wide window leads step by step to the correction, and never says that al
     for options in ["", "--window 2ms"] {
       expect lines_under(timing_with(options)) == ["bottom: no clear peak"]
     }
+  })
+}
+
+// Returns the times of thirty rays, half a minute apart, for a counter that's this many µs late.
+fn rays_late_by(micros: Int) -> Text {
+  times = List.filled_by(30, n => 30_000_000 * (n + 1) + micros)
+  times.map(at => "@{at / 1_000_000}.{(at % 1_000_000).zero_pad(6)}").join(" ")
+}
+
+test "pasting the advice, from any wide window, ends in a report that has every ray" (seed: u64) {
+  var rng = random.new(seed)
+  step = 10.pow(rng.below(4))
+  window = rng.between(1001, each(20_000, 500_000))
+  late = rng.between(-19 * window, 19 * window) / step * step
+  with_machine(() => {
+    load_run(["top @0 @1000 {rays_late_by(step)}", "bottom @0 @1000 {rays_late_by(step + late)}"])
+    var options = "--window {window}us", line = copy lines_under(timing_with(options))[0]
+    for _ in 0..3 {
+      (_, some(closer)) = line.cut_text(". Look closer with ") else break
+      options = closer
+      line = lines_under(timing_with(options))[0]
+    }
+
+    correction = if line.ends_with(". No change is needed") {
+      options.cut_text("--window").0
+    } else {
+      line.cut_text(". Try ").1 else panic("the advice ends with {line}")
+    }
+
+    expect run_command("report run {correction}").stdout.contains("\nCoincidences        30,")
   })
 }
