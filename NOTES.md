@@ -87,6 +87,8 @@
   after it.
 - Corrections, windows, rows and peaks are shown rounded toward zero, like other lengths of time.
   Only the suggestion is exact, and it's given even if it's a value that `--ahead` would refuse.
+- So that "Look closer" can be pasted, its correction is rounded to the nearest multiple of any time
+  step that its window would hold the counter to. That window is rounded down to a nanosecond.
 - The minutes for chance begin as stretches of `--every 1m` do. One with only a scrap of live time
   can get their sum marked "or fewer", since a single hit there is a high rate.
 - A stretch begins a whole number of lengths after the exact time when the run began, which may be

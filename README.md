@@ -164,6 +164,9 @@ at most 24 hours either way.
 - **A peak** is a column's largest count. It's clear if it exceeds the median by at least 10 plus 5
   times the median's square root. With a window of minutes, noise alone can pass that test. The
   suggestion includes any correction that you gave.
+- **With a wider window than the run's own,** a peak is too rough to judge by. Its line then ends like
+  `Look closer with --ahead bottom=40ms --window 1ms`, with a tenth of your window, or the run's own if
+  that's wider. Give those to `timing`, until it says what to try or that no change is needed.
 - **With a time step,** a required counter's correction has to be a multiple of it. That's the step
   that the report shows with that window and no corrections, or else one that all those counters'
   own times keep to, if the corrections bring enough of their hits into live time to show it.

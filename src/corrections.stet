@@ -4,7 +4,7 @@ import ./instants { Step, second }
 import ./merging { Desk }
 import ./rates
 import ./recording { Recording }
-import ./setups { Name, Setup }
+import ./setups { Name, Setup, Window }
 import ./wording
 
 const day = 24 * 3600 * second
@@ -69,21 +69,24 @@ pub fn check_step(recording: Recording, corrected: Desk, ahead: [Correction]) {
     every number in 0..corrected.setup.required.size { ahead[number] % shown == 0 }
   }
 
-  step = rates.time_step_for(recording.desk, corrected.setup.window)
-    else unseen_step(recording, corrected)
-    else return
+  step = step_for(recording, corrected, corrected.setup.window) else return
   for number, name in corrected.setup.required {
     if ahead[number] % step != 0 { fail Refusal.off_step(name, step) }
   }
 }
 
+// Returns the step that the required counters' corrections have to keep to, with that window.
+pub fn step_for(recording: Recording, corrected: Desk, window: Window) -> Step? {
+  rates.time_step_for(recording.desk, window) else unseen_step(recording, corrected, window)
+}
+
 // Counters whose clocks are far apart may have too few hits in live time to show their step, until
 // they're corrected. This returns that step, from all of their own times.
-fn unseen_step(recording: Recording, corrected: Desk) -> Step? {
+fn unseen_step(recording: Recording, corrected: Desk, window: Window) -> Step? {
   var step: Step = second
   for hits in recording.hits[..corrected.setup.required.size] {
     for at in hits { step = instants.refine(step, at) }
   }
 
-  if rates.step_matters(corrected, step, corrected.setup.window) { step } else { none }
+  if rates.step_matters(corrected, step, window) { step } else { none }
 }

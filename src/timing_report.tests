@@ -63,7 +63,7 @@ test "a suggestion can be pasted, even for a name that looks like an option" {
 }
 
 test "a suggestion is exact" (given: Correction, width: u32) {
-  line = advice("b", Peak { row: -7, pairs: 10, median: 0 }, Int(width) + 1, given)
+  line = advice("b", Peak { row: -7, pairs: 10, median: 0 }, Int(width) + 1, given, none)
   expect line.cut('=').1 is some(length)
     and NanoDuration.parse(length).ns == given - 7 * (Int(width) + 1)
 }
@@ -154,6 +154,16 @@ test "a wide window leads step by step to the correction, and never says that al
     for options in ["", "--window 2ms"] {
       expect lines_under(timing_with(options)) == ["bottom: no clear peak"]
     }
+  })
+}
+
+test "a closer look is exact, unless that would be off the time step at its window" {
+  with_machine(() => {
+    (top, late) = (each_second(30, "001"), each_second(30, "151"))
+    lines: List<Text> = ["top @0 @40 {top}", "bottom @0 @40 {late}", "side @0 @40 {late}"]
+    load_run(lines, "top bottom --optional side")
+    expect lines_under(timing_with("--window 123456789ns")).map(line => line.cut('=').1 else "")
+      == ["123ms --window 12.345678ms", "123.456789ms --window 12.345678ms"]
   })
 }
 
