@@ -1,5 +1,7 @@
-import server/scenarios { start_command, wait }
-import ./scenes { with_machine }
+import server/scenarios { main_host, start_command, wait }
+import ./journal
+import ./scenes { nine, start_desk, with_machine }
+import ./spans { Span }
 
 fn hits_of(name: Str, rays: PerSecond, noise: PerSecond) -> List<Instant> {
   Counter { name, seed: 1, rays, noise }.hits(0, 100 * second)
@@ -44,5 +46,49 @@ test "it lags, stalls, catches up and ends" with scenarios {
     output = process.stdout()
     times = output.lines().filter_map(line => instants.parse(line.trim_prefix("alive ")))
     expect times.is_sorted() and times[times.size - 1] - times[0] == 90 * second
+  })
+}
+
+fn time_on(line: Str) -> Instant {
+  instants.parse(line.trim_prefix("alive ")) else panic("each line has a time")
+}
+
+// Returns the time from the first line to the last.
+fn span_of(output: Str) -> Span {
+  lines = output.lines()
+  Span { from: time_on(lines[0]), to: time_on(lines[lines.size - 1]) }
+}
+
+test "a quiet counter that stalls within the delay isn't silent, and loses no ray" with scenarios {
+  rays = each("0", "0.1")
+  with_machine(() => {
+    _ = start_desk("top bottom --delay 45s", nine)
+    options = "--noise 0 --rays {rays} --for 65s"
+    fakes = [
+      start_command("fake top {options}"),
+      start_command("fake bottom {options} --stall 30s"),
+    ]
+    senders = [start_command("send run top"), start_command("send run bottom")]
+    var piped = [0, 0]
+    for _ in 0..70 {
+      wait(1s)
+      for number, process in fakes {
+        output = process.stdout()
+        senders[number].type_text(output[piped[number]..])
+        piped[number] = output.size
+      }
+    }
+
+    desk = main_host().run_function(() => journal.read_run("run") catch e { panic("{e}") })
+    running = fakes.map(process => span_of(process.stdout()))
+    for number, sender in senders {
+      sender.close_input()
+      expect sender.wait_for_exit(1s) == 0 and sender.stderr() == ""
+      expect desk.counters[number].heard.parts == [running[number]]
+    }
+
+    hits = fakes[0].stdout().lines().filter_map(line => instants.parse(line))
+    expect desk.coincidences().size == hits.count(at => running[1].has(at))
+    expect hits.is_empty() == (rays == "0")
   })
 }
