@@ -2,6 +2,7 @@ import server/scenarios { main_host, start_command, wait }
 import ./journal
 import ./scenes { nine, start_desk, with_machine }
 import ./spans { Span }
+import ./stream
 
 fn hits_of(name: Str, rays: PerSecond, noise: PerSecond) -> List<Instant> {
   Counter { name, seed: 1, rays, noise }.hits(0, 100 * second)
@@ -53,10 +54,11 @@ fn time_on(line: Str) -> Instant {
   instants.parse(line.trim_prefix("alive ")) else panic("each line has a time")
 }
 
+fn last_time(output: Str) -> Instant { time_on(output.lines().last() else "") }
+
 // Returns the time from the first line to the last.
 fn span_of(output: Str) -> Span {
-  lines = output.lines()
-  Span { from: time_on(lines[0]), to: time_on(lines[lines.size - 1]) }
+  Span { from: time_on(output.lines()[0]), to: last_time(output) }
 }
 
 test "a quiet counter that stalls within the delay isn't silent, and loses no ray" with scenarios {
@@ -90,5 +92,35 @@ test "a quiet counter that stalls within the delay isn't silent, and loses no ra
     hits = fakes[0].stdout().lines().filter_map(line => instants.parse(line))
     expect desk.coincidences().size == hits.count(at => running[1].has(at))
     expect hits.is_empty() == (rays == "0")
+  })
+}
+
+test "whatever its lag, stall and rates, it vouches for all its time and hits, and on time" (
+  seed: u64,
+) with scenarios {
+  var rng = random.new(seed)
+  (rays, noise) = ([0.0, 0.1, 2.0][rng.below(3)], [0.0, 0.05, 10.0][rng.below(3)])
+  lag = if rng.chance(0.3) { 0s } else { rng.below(70_000) * 1ms }
+  stall = if rng.chance(0.3) { 0s } else { rng.below(59_001) * 1ms }
+  length = rng.between(1, 130_000) * 1ms
+  with_machine(() => {
+    options = "--rays {rays} --noise {noise} --lag {lag} --stall {stall} --for {length}"
+    process = start_command("fake top {options}")
+    wait(1ms)
+    began = last_time(process.stdout())
+    for _ in 0..(length + lag + stall).seconds() + 2 {
+      wait(1s)
+      elapsed = Clock.now() - instants.to_moment(began)
+      printed = (last_time(process.stdout()) - began) / 1000 * 1us
+      expect min(elapsed - lag - stall - 210ms, length) <= printed <= max(elapsed - lag, 0s)
+    }
+
+    // So even a reader with a short --max-gap makes one report of it all.
+    expect process.wait_for_exit(1s) == 0
+    var input = stream.Stream.new(250ms)
+    for line in process.stdout().lines() { expect input.read_line(line) is none }
+    span = Span { from: began, to: began + length.micros() * 1000 }
+    hits = Counter { name: "top", seed: 1, rays, noise }.hits(span.from, span.to)
+    expect input.take_pieces() == [stream.Piece { span, hits }]
   })
 }
