@@ -26,6 +26,7 @@
 14. `--every` only adds that table. The rest of the report is the same with it or without it.
 15. Noise that's steady within each minute doesn't look like rays.
 16. Nothing in the photographs' folder is left out unmentioned, unless it's hidden.
+17. A made-up counter's lag or stall within the delay never changes the result.
 
 ## Other rules
 - A coincidence needs every required counter. There's no "any two of three".
@@ -65,6 +66,8 @@
   for that report to mean that it was saved.
 - `send` waits for a frozen desk's answer without limit. It reads no input while it waits for a
   desk, so a counter's pipe fills after about 3,000 hits.
+- `fake` prints `alive` for every 0.2 s of its own time, even as it catches up. A moment is thus
+  reported up to `--lag` plus `--stall` plus 0.2 s after it, and that's what has to be within the delay.
 - Lines that are far out of order are slow in bulk. Shuffled, a day of one-second lines takes 2 s to
   load and to report on, and a week takes two minutes.
 - A journal that has been cut short reads as a run that stopped earlier.

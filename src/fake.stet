@@ -1,7 +1,7 @@
 // A made-up counter, for trying the desk without hardware. Counters with the same seed see the same
 // cosmic rays, since those depend only on the seed and the time. Each has noise of its own.
+import clock
 import random
-import tasks
 import ./instants { Instant, second }
 
 // A counter fires up to this many nanoseconds after a ray.
@@ -51,23 +51,27 @@ fn random_offsets(edit rng: random.Rng, rate: PerSecond) -> List<Int> {
 }
 
 // Prints each hit `lag` after it happens, for `length` of the counter's time. For the last `stall`
-// of each minute it prints nothing, and then it catches up.
+// of each minute it prints nothing, and then it catches up. Those only decide when a line is
+// printed, and never which lines are, since `send` takes a long gap between two for silence.
 pub fn run(counter: Counter, lag: Duration, stall: Duration, length: Duration?) {
-  var done = instants.now()
+  var done = instants.now(), covered = 0s
   began = instants.to_moment(done)
   Console.print("alive {instants.format(done)}")
 
-  while tasks.sleep(print_interval) is :woke {
-    elapsed = Clock.now() - began
-    if elapsed - elapsed.round_down(stall_period) >= stall_period - stall { continue }
+  while covered != length {
+    covered = min(covered + print_interval, length else forever)
+    due = began + after_stall(covered + lag, stall)
+    if clock.sleep_until(due, check_every: print_interval) is not :woke { return }
 
-    printable = min(elapsed - lag, length else elapsed)
-    if instants.from_moment(began + printable) is some(to) and to > done {
-      for at in counter.hits(done, to) { Console.print(instants.format(at)) }
-      Console.print("alive {instants.format(to)}")
-      done = to
-    }
-
-    if printable == length { return }
+    to = instants.from_moment(began + covered) else panic("the system's clock is past 2255")
+    for at in counter.hits(done, to) { Console.print(instants.format(at)) }
+    Console.print("alive {instants.format(to)}")
+    done = to
   }
+}
+
+// Puts off a time that's in a stall until that stall ends.
+fn after_stall(elapsed: Duration, stall: Duration) -> Duration {
+  period_end = elapsed.round_down(stall_period) + stall_period
+  if elapsed >= period_end - stall { period_end } else { elapsed }
 }
