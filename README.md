@@ -225,6 +225,8 @@ the rule for a coincidence.
 - The time step is the largest power of ten, up to 1 s, that divides the times of the required
   counters' hits in live time. It applies just when each of them has at least 20 such hits, and it's
   at least a hundredth of the window.
+- Each required counter's hits in live time are counted in their own minute from "Began", and in no
+  other. The counts and the live time that are picked out for a minute's chance are just that minute's.
 
 **Stretches,** given their length, whether or not the run is judged again
 - They follow each other from "Began" to the earlier of "Judged until" and the latest "Reported
@@ -268,17 +270,19 @@ the rule for a coincidence.
 - That "Reported until" is where a counter's last report ends. It's only proved to be past all the
   time when that counter was heard.
 - Choosing the hits and the time that `timing` compares, the median, whether a peak is clear, and
-  the suggestion.
+  the suggestion. From a wide window, tests follow its advice all the way to the report.
 - The division that makes a rate, and the count of late hits.
 - The figure for chance. It's compared with up to six hours of noise on two and three counters just
   short of the "or fewer" mark, and with shorter runs beyond it. With a time step, it's compared
   with up to ten hours of rounded noise, and with the exact average for two to ten counters and
-  windows of up to five steps.
+  windows of up to five steps. Adding up the minutes, and when their sum is shown, are tried on noise
+  whose rates are drawn afresh each minute.
 - Adding up the counters' hits that aren't yet judged, and naming the counters that they wait for.
 - That deadlines do come, and that the delay only runs while the desk is listening.
 - Reading lines, all of `send` and `fake`, and that each answer goes to the line that it's for.
 - Finding photographs and their times, turning a coincidence's time into microseconds to compare
-  with them, following links, cutting the list to `--best`, and all the text that's printed.
+  with them, following links, naming what's left out, cutting the list to `--best`, and all the text
+  that's printed.
 - That a reopened run is the same as one that never stopped, and that answered reports outlast
   kills, power cuts and a failing disk, in simulation. test/run.sh also freezes and kills the real
   daemon, test/load.sh gives it a day's hits, and test/output.sh leaves its output unread.

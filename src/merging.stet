@@ -100,6 +100,32 @@ pub type Desk {
       and @counters[number].idle_hits == hit_count(@set_aside, number)
   }
   claim is_largest_step(@step, @matcher.added, @setup.required.size)
+  claim counts_minutes(@hits_by_minute, @matcher.added, @setup)
+
+// Whether each required counter's hits are counted in their own minutes, and in no others.
+pub spec fn counts_minutes(
+  by_minute: Map<Int, List<Size>>,
+  hits: SpecSet<(Int, Int)>,
+  setup: Setup,
+) -> Bool {
+  (every index: Int {
+    if by_minute.get(index) is some(counts) { counts.size == setup.required.size }
+  })
+    and every number in 0..setup.required.size, index: Int {
+      minute_count(hits, number, setup.start, index)
+        == if by_minute.get(index) is some(counts) { counts[number] } else { 0 }
+    }
+}
+
+// Whether the moment is in that minute of a run, whose first is 0.
+pub spec fn is_in_minute(at: Int, start: Int, index: Int) -> Bool {
+  start + index * 60_000_000_000 <= at < start + (index + 1) * 60_000_000_000
+}
+
+pub spec fn minute_count(hits: SpecSet<(Int, Int)>, number: Int, start: Int, index: Int) -> Int {
+  opaque
+  all_time().count(at => hits.has((number, at)) and is_in_minute(at, start, index))
+}
 
 // Whether it's the largest step that divides the time of each of the required counters' hits.
 pub spec fn is_largest_step(step: Step, hits: SpecSet<(Int, Int)>, required: Int) -> Bool {
@@ -145,6 +171,7 @@ pub fn Desk.new(setup: Setup) -> Desk {
   var matcher = Matcher.new(setup.required.size, setup.optional.size, setup.window)
   matcher.judge_before(setup.start)  // Its horizon keeps in step with `judged_until`.
   proof no_hits(matcher.added)
+  proof no_hits_in_minutes(matcher.added, setup.start)
   proof no_hits(SpecSet<(Int, Int)>())
   Desk {
     setup,
@@ -380,9 +407,11 @@ pub fn Desk.judge(edit self, deadline: Instant) {
     }
 
     invariant is_largest_step(@step, @matcher.added, @setup.required.size)
+    invariant counts_minutes(@hits_by_minute, @matcher.added, @setup)
 
     if @counters[..@setup.required.size].all(counter => counter.heard.has(hit.at)) {
       proof one_more_hit(@matcher.added, hit.counter, hit.at)
+      proof one_more_in_minute(@matcher.added, hit.counter, hit.at, @setup.start)
       @counters[hit.counter].live_hits += 1
       if hit.counter < @setup.required.size {
         @step = instants.refine(@step, hit.at)

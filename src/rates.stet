@@ -1,6 +1,6 @@
 // Live time, silent time, and the rates that are measured over the live time alone.
 import ./instants { Step, all_time, minute, second }
-import ./merging { Desk, is_live }
+import ./merging { Desk, is_in_minute, is_live }
 import ./setups { Window }
 import ./spans { Span, Spans }
 
@@ -156,6 +156,23 @@ fn run_sample(desk: Desk) -> Sample {
 
 // `live` is the whole run's live time.
 fn minute_sample(desk: Desk, live: Spans, index: Int) -> Sample {
+  proved require every at: Int {
+    live.covers(at)
+      == (desk.setup.start <= at < desk.judged_until and is_live(desk.counters, desk.setup, at))
+  }
+
+  claim every at: Int {
+    result.live.covers(at) == (live.covers(at) and is_in_minute(at, desk.setup.start, index))
+  }
+
+  claim result.hits.size == desk.setup.required.size
+  claim every number in 0..desk.setup.required.size {
+    result.hits[number] == all_time()
+      .count(at => desk.is_live_hit(number, at) and is_in_minute(at, desk.setup.start, index))
+  } by {
+    merging.minutes_are_exact(desk, number, index)
+  }
+
   from = desk.setup.start + index * minute
   span = Span { from, to: min(from + minute, desk.judged_until) }
   Sample { live: live.within(span), hits: desk.hits_by_minute[index] }

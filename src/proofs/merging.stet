@@ -37,6 +37,37 @@ proof fn no_hits(hits: SpecSet<(Int, Int)>) {
   claim every number: Int { hit_count(hits, number) == 0 }
 }
 
+proof fn one_more_in_minute(hits: SpecSet<(Int, Int)>, counter: Int, at: Instant, start: Int) {
+  require not hits.has((counter, at))
+  claim every number: Int, index: Int {
+    minute_count(hits.with_key((counter, at)), number, start, index)
+      == minute_count(hits, number, start, index)
+        + Int(number == counter and is_in_minute(at, start, index))
+  } by {
+    count_differs_at(
+      all_time(),
+      at,
+      each => hits.has((number, each)) and is_in_minute(each, start, index),
+      each => hits.with_key((counter, at)).has((number, each)) and is_in_minute(each, start, index),
+    )
+  }
+}
+
+proof fn no_hits_in_minutes(hits: SpecSet<(Int, Int)>, start: Int) {
+  require every number: Int, at: Int { not hits.has((number, at)) }
+  claim every number: Int, index: Int { minute_count(hits, number, start, index) == 0 }
+}
+
+// A minute's counts are of just the live hits in it, and a minute that has any is listed.
+pub proof fn minutes_are_exact(desk: Desk, number: Int, index: Int) {
+  require 0 <= number < desk.setup.required.size
+  claim all_time()
+      .count(at => desk.is_live_hit(number, at) and is_in_minute(at, desk.setup.start, index))
+    == if desk.hits_by_minute.get(index) is some(counts) { counts[number] } else { 0 }
+
+  unfold minute_count(desk.matcher.added, number, desk.setup.start, index)
+}
+
 // Each counter's counts are of just its judged hits, in live time and out of it.
 pub proof fn counts_are_exact(desk: Desk, number: Int) {
   require 0 <= number < desk.counters.size
