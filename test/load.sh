@@ -22,6 +22,7 @@ for n in range(20_000):
     open(f"photos/{n}.jpg", "w").close()
     os.utime(f"photos/{n}.jpg", (0, start + 4 * n + 0.25))
     os.symlink(f"../photos/{n}.jpg", f"links/{n}.jpg")
+    open(f"links/{n}.xmp", "w").close()
 
 os.symlink("../photos/gone.jpg", "links/broken.jpg")
 END
@@ -37,10 +38,14 @@ grep -q '^Coincidences  *86400, or 60.0 a minute$' report
 grep -q '^top  *864000  *10.0  *0  *0 ' report
 test "$(grep -c 'top+bottom+side.*jpg' report)" = 86400
 
-# Links to the same photographs give the same report.
+# Links to the same photographs give the same report, and the files beside them are counted.
 "$PROGRAM" report run --photos links > linked 2> left_out
 cmp report linked
-echo 'desk: left out the link "links/broken.jpg": no such file or folder' | cmp - left_out
+{
+  seq -f '%.0f.xmp' 0 19999 | LC_ALL=C sort | sed -n "1,10s|.*|desk: left out links/&: it isn't a picture|p"
+  echo 'desk: left out the link "links/broken.jpg": no such file or folder'
+  echo 'desk: left out 19990 more'
+} | cmp - left_out
 
 # Judged again with no change, it's the same. Moved by 20 ms, bottom meets top's other nine hits in
 # each second, and no longer the first.
