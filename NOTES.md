@@ -58,27 +58,28 @@
 - `send` vouches for the time between two lines, unless they're more than `--max-gap` apart or a
   line between them can't be read. It skips and logs a hit that's up to `--max-gap` earlier than the
   line before, and that hit's time stays live. It starts afresh from one that's earlier still.
-- The gap that `send` logs is from the last line that it went by. So it passes over a line that's
-  blank, unreadable or a repeat, or up to `--max-gap` earlier. A line that's just 1 ns too long after
-  a hit is logged though its time stays live, since the hit vouches for its own nanosecond.
+- In measuring a gap to log, `send` passes over a line that's blank, unreadable or a repeat, or up
+  to `--max-gap` earlier than the one before. A gap after a hit that's just 1 ns too long is logged
+  though it stays live, since the hit vouches for its own nanosecond.
 - `send` also exits with 1 if any of its input wasn't used, or it couldn't reach the desk for
   `--retry-for`. But if a desk took a report and stopped without answering, `send` takes `repeated`
   for that report to mean that it was saved.
 - `send` waits for a frozen desk's answer without limit. It reads no input while it waits for a
   desk, so a counter's pipe fills after about 3,000 hits.
 - `fake` prints `alive` for every 0.2 s of its own time, even as it catches up. A moment is thus
-  reported up to `--lag` plus `--stall` plus 0.2 s after it, and that's what has to be within the delay.
+  reported up to `--lag` plus `--stall` plus 0.2 s after it, and that's what has to be within the
+  delay.
 - Lines that are far out of order are slow in bulk. Shuffled, a day of one-second lines takes 2 s to
   load and to report on, and a week takes two minutes.
 - A journal that has been cut short reads as a run that stopped earlier.
 - A photograph's time is its modification time. EXIF isn't read.
 - A photograph's name has a picture's extension, and isn't hidden. For a link that's the link's own
   name, and it may lead anywhere on the machine. Nothing that's left out changes the exit code.
-- The pictures' extensions, in either case, are jpg, jpeg, png, gif, bmp, webp, heic, heif, avif, tif,
-  tiff, pgm, ppm, dng, cr2, cr3, nef, arw, raf, orf, pef and rw2.
-- Only a link with a picture's name is followed, or can be a bad link. Any other is named like a file
-  that isn't a picture, even if it leads to a folder. Names are in the order of their bytes, and bad
-  links come after the ten.
+- The pictures' extensions, in either case, are jpg, jpeg, png, gif, bmp, webp, heic, heif, avif,
+  tif, tiff, pgm, ppm, dng, cr2, cr3, nef, arw, raf, orf, pef and rw2.
+- Only a link with a picture's name is followed, or can be a bad link. Any other is named like a
+  file that isn't a picture, even if it leads to a folder. Names are in the order of their bytes,
+  and bad links come after the ten.
 - Of two photographs that are equally near, the later is listed.
 - Times are shown in the machine's time zone.
 - An optional counter's correction moves "Judged until" back, as a required one's does.

@@ -41,8 +41,8 @@ isn't taken for a silent one:
 
 If a line is more than `--max-gap` later than the one before, which is 10 s unless you set it, the
 time between them is silent, and `send` logs the line's number and the gap. **So a slow counter with
-no `alive` lines has a rate that reads too high,** since its quietest times are left out. If the input
-had such a gap and no `alive` line at all, `send` exits with 1.
+no `alive` lines has a rate that reads too high,** since its quietest times are left out. If the
+input had such a gap and no `alive` line at all, `send` exits with 1.
 
 The counters have to use the desk's clock. Coarse times make more matches by chance, and the report
 allows for that if all the required counters round to the same power of ten, such as whole
@@ -89,21 +89,22 @@ Once a line is on the disk, it's answered:
   With a time step, the mark is decided with the step added to the window. An unmarked figure is
   then within 5% of the average for any number of counters, and a marked one can be several times
   the average.
-- **Unsteady rates** is shown if the noise came and went. Chance is also worked out for each minute
+- **Unsteady rates** allows for noise that comes and goes. Chance is also worked out for each minute
   from "Began", from that minute's own hits and live time, with the run's window and time step. If
-  those add up to more than the figure for steady rates, both by a tenth and by 1, their sum is shown
-  in its place. It's marked "or fewer" if any minute's figure would be. **Changes within a minute
-  aren't allowed for,** so shorter bursts of noise can still look like rays.
+  those add up to more than the figure for steady rates, both by a tenth and by 1, their sum is
+  shown in its place. It's marked "or fewer" if any minute's figure would be. **Changes within a
+  minute aren't allowed for,** so shorter bursts of noise can still look like rays.
 - **Best photographs** were taken within `--track-life` after a coincidence. Those with more
   counters come first, and then those taken sooner. A photograph's time is its file's modification
   time, so copy with `cp -p`, and correct the camera's clock with `--camera-ahead`. A symbolic link
   to a regular file counts, with the link's name and that file's time. One that leads to nothing
   that can be examined, or to something else, is left out and named on standard error.
 - **The rest of that folder** is named there too, unless it's hidden: subfolders, which aren't
-  searched, and then whatever isn't a picture, each in order of name. After ten, it says how many more
-  there are. Bad links are all named, apart from those ten.
+  searched, and then whatever isn't a picture, each in order of name. After ten, it says how many
+  more there are. Bad links are all named, apart from those ten.
 
 A day of three counters at 10 hits a second takes about 20 MB of disk, and a second to report on.
+That's for recordings. If each hit is sent as it happens, it's about 200 MB and three seconds.
 
 ## How the rate changes
 
@@ -164,9 +165,10 @@ at most 24 hours either way.
 - **A peak** is a column's largest count. It's clear if it exceeds the median by at least 10 plus 5
   times the median's square root. With a window of minutes, noise alone can pass that test. The
   suggestion includes any correction that you gave.
-- **With a wider window than the run's own,** a peak is too rough to judge by. Its line then ends like
-  `Look closer with --ahead bottom=40ms --window 1ms`, with a tenth of your window, or the run's own if
-  that's wider. Give those to `timing`, until it says what to try or that no change is needed.
+- **With a wider window than the run's own,** a peak is too rough to judge by. Its line then ends
+  like `Look closer with --ahead bottom=40ms --window 1ms`, with a tenth of your window, or the
+  run's own if that's wider. Give those to `timing`, until it says what to try or that no change is
+  needed.
 - **With a time step,** a required counter's correction has to be a multiple of it. That's the step
   that the report shows with that window and no corrections, or else one that all those counters'
   own times keep to, if the corrections bring enough of their hits into live time to show it.
@@ -226,7 +228,8 @@ the rule for a coincidence.
   counters' hits in live time. It applies just when each of them has at least 20 such hits, and it's
   at least a hundredth of the window.
 - Each required counter's hits in live time are counted in their own minute from "Began", and in no
-  other. The counts and the live time that are picked out for a minute's chance are just that minute's.
+  other. The counts and the live time that are picked out for a minute's chance are just that
+  minute's.
 
 **Stretches,** given their length, whether or not the run is judged again
 - They follow each other from "Began" to the earlier of "Judged until" and the latest "Reported
@@ -275,8 +278,8 @@ the rule for a coincidence.
 - The figure for chance. It's compared with up to six hours of noise on two and three counters just
   short of the "or fewer" mark, and with shorter runs beyond it. With a time step, it's compared
   with up to ten hours of rounded noise, and with the exact average for two to ten counters and
-  windows of up to five steps. Adding up the minutes, and when their sum is shown, are tried on noise
-  whose rates are drawn afresh each minute.
+  windows of up to five steps. Adding up the minutes, and when their sum is shown, are tried on
+  noise whose rates are drawn afresh each minute.
 - Adding up the counters' hits that aren't yet judged, and naming the counters that they wait for.
 - That deadlines do come, and that the delay only runs while the desk is listening.
 - Reading lines, all of `send` and `fake`, and that each answer goes to the line that it's for.
