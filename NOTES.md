@@ -1,10 +1,5 @@
 # Notes
 
-## Open questions
-- **Should a long run show the sum of its minutes when that's less than a tenth higher?** As the
-  ticket asks, it doesn't. So noise can give up to a tenth more coincidences than the figure shown,
-  with no mark. At 10,000 by chance, that's ten standard deviations, which strains rule 15.
-
 ## What must always hold
 1. No hit is counted in two coincidences.
 2. Every coincidence has a hit on each required counter, and all its hits are within the window.
@@ -24,7 +19,8 @@
     plain one.
 13. Every coincidence in the report is counted in exactly one row of the table of stretches.
 14. `--every` only adds that table. The rest of the report is the same with it or without it.
-15. Noise that's steady within each minute doesn't look like rays.
+15. Noise that's steady within each minute doesn't look like rays, within the limit that README.md
+    gives.
 16. Nothing in the photographs' folder is left out unmentioned, unless it's hidden.
 17. A made-up counter's lag or stall within the delay never changes the result.
 

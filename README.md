@@ -93,7 +93,10 @@ Once a line is on the disk, it's answered:
   from "Began", from that minute's own hits and live time, with the run's window and time step. If
   those add up to more than the figure for steady rates, both by a tenth and by 1, their sum is
   shown in its place. It's marked "or fewer" if any minute's figure would be. **Changes within a
-  minute aren't allowed for,** so shorter bursts of noise can still look like rays.
+  minute aren't allowed for,** so shorter bursts of noise can still look like rays. **Nor is a sum
+  that's less than a tenth higher shown,** so noise alone can exceed the figure by up to a tenth. A
+  day of pure noise that drifted between 6 and 14 hits a second on both counters gave 18,175
+  coincidences against 16,958 by chance, with no mark.
 - **Best photographs** were taken within `--track-life` after a coincidence. Those with more
   counters come first, and then those taken sooner. A photograph's time is its file's modification
   time, so copy with `cp -p`, and correct the camera's clock with `--camera-ahead`. A symbolic link
