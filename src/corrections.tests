@@ -1,5 +1,5 @@
 import server/scenarios { CommandResult, run_command }
-import ./scenes { coarse_times, each_second, late_cable, load_run, with_machine }
+import ./scenes { coarse_times, each_second, late_cable, load_run, stop_waiting, with_machine }
 
 with scenarios
 
@@ -61,10 +61,7 @@ test "a step has to be kept to even if there's no live time to show it without t
     desk = scenes.start_desk("top bottom --delay 5m", scenes.new_year)
     scenes.load("top @0 @100 {each_second(count, "01")}")
     scenes.load("bottom @3600 @3700 {an_hour_on}")
-    desk.signal(:term)
-    expect desk.wait_for_exit(5s) == 0
-    _ = scenes.start_desk("top bottom --delay 1s", scenes.new_year)
-    scenarios.wait(3s)
+    stop_waiting(desk)
 
     expect not run_command("report run").stdout.contains("Time step")
     expect run_command("report run --ahead bottom=1h").stdout.count("top+bottom") == count

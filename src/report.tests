@@ -6,7 +6,8 @@ import ./histories
 import ./instants { Instant }
 import ./merging { Report }
 import ./scenes {
-  late_cable, load, load_run, new_year, nine, start_desk, talk, with_machine, with_times,
+  late_cable, load, load_run, new_year, nine, output_of, start_desk, stop_waiting, talk,
+  with_machine, with_times,
 }
 import ./setups { Setup }
 import ./spans { Span }
@@ -93,7 +94,7 @@ test "the list of best photographs keeps to --best and --track-life" {
   with_machine(() => {
     record_a_minute()
     for (name, at) in [("a.jpg", -55), ("b.jpg", -19), ("c.jpg", -16)] { add_photo(name, at) }
-    expect run_command("report run --photos photos --track-life 4s --best 2").stdout.contains("""
+    expect output_of("report run --photos photos --track-life 4s --best 2").contains("""
 
       Best photographs  Taken         Counters
       b.jpg             1 s after #2  top+bottom+side
@@ -108,9 +109,8 @@ test "a camera's clock can be corrected" {
   with_machine(() => {
     record_a_minute()
     add_photo("a.jpg", -3620)
-    expect run_command("report run --photos photos").stdout
-      .contains("No photograph was taken within 2 s")
-    expect run_command("report run --photos photos --camera-ahead=-1h1s").stdout
+    expect output_of("report run --photos photos").contains("No photograph was taken within 2 s")
+    expect output_of("report run --photos photos --camera-ahead=-1h1s")
       .contains("a.jpg             1 s after #2")
   })
 }
@@ -169,7 +169,7 @@ fn unmarked_chance(printed: Str) -> F64? { (try row(printed, "Expected by chance
 
 fn report_on(lines: [Text], counters: Str = "top bottom") -> Text {
   load_run(lines, counters)
-  run_command("report run").stdout
+  output_of("report run")
 }
 
 test "times in whole milliseconds are shown, and chance allows for them" {
@@ -226,7 +226,7 @@ test "hits that are waiting are counted, until they're judged" {
     desk = start_desk("top bottom --delay 5m", new_year)
     load("top @1 @11 @2.0001 @5.5001 @7.25")
     load("bottom @1 @11 @2.0003 @5.5002")
-    waiting = run_command("report run").stdout
+    waiting = output_of("report run")
     expect waiting.contains("""
       Judged until        2027-01-01 00:00:00 UTC
       Not yet judged      5 hits, waiting for top, bottom
@@ -234,11 +234,8 @@ test "hits that are waiting are counted, until they're judged" {
       """)
     expect row(waiting, "Coincidences") == "0"
 
-    desk.signal(:term)
-    expect desk.wait_for_exit(5s) == 0
-    _ = start_desk("top bottom --delay 1s", new_year)
-    wait(3s)
-    judged = run_command("report run").stdout
+    stop_waiting(desk)
+    judged = output_of("report run")
     expect row(judged, "Not yet judged") is none and count_in(judged, "Coincidences") == 2
     expect count_in(judged, "top") == 3 and count_in(judged, "bottom") == 2
   })
@@ -250,7 +247,7 @@ test "a hit at the moment that's waited for is counted once, even if it was sent
     for answer in ["ok", "repeated"] { load("top @0 @10 @2.0001 @4", answer) }
     load("bottom @0 @10 @2.0003")
     load("side @0 @4")
-    printed = run_command("report run").stdout
+    printed = output_of("report run")
     expect row(printed, "Not yet judged") == "1 hit, waiting for side"
     expect ["Coincidences", "top", "bottom", "side (optional)"].map(
       label => count_in(printed, label)
@@ -375,13 +372,6 @@ test "links give the report that copies would, and each one that's left out is n
   })
 }
 
-// Returns the report on the run, judged with these options.
-fn again(options: Str) -> Text {
-  result = run_command("report run {options}")
-  expect result.exit_code == 0 and result.stderr == ""
-  result.stdout
-}
-
 // Returns a counter's Hits, Set aside and Late.
 fn counts_for(printed: Str, label: Str) -> List<Int?> {
   cells = (row(printed, label) else panic("each counter has a row")).words().list()
@@ -393,7 +383,7 @@ test "a counter whose hits are 4 ms late is rescued by a correction, or by a wid
     plain = report_on(late_cable())
     expect count_in(plain, "Coincidences") == 0
 
-    rescued = again("--ahead bottom=4ms")
+    rescued = output_of("report run --ahead bottom=4ms")
     expect count_in(rescued, "Coincidences") == 12 and rescued.count("top+bottom  200 µs\n") == 12
     expect rescued.contains("""
       Corrected           bottom 4 ms ahead
@@ -401,15 +391,15 @@ test "a counter whose hits are 4 ms late is rescued by a correction, or by a wid
 
       """)
 
-    wider = again("--window 5ms")
+    wider = output_of("report run --window 5ms")
     expect count_in(wider, "Coincidences") == 12 and wider.count("top+bottom  4.2 ms\n") == 12
     expect row(wider, "Expected by chance") == "0.0716" and row(wider, "Corrected") is none
     expect row(wider, "Window") == "5 ms, in place of the run's 1 ms"
 
-    expect row(again("--ahead bottom=4ms --ahead top=-2ms"), "Corrected")
+    expect row(output_of("report run --ahead bottom=4ms --ahead top=-2ms"), "Corrected")
       == "top 2 ms behind, bottom 4 ms ahead"
-    expect run_command("report run").stdout == plain
-    expect again("--window 1ms --ahead top=0s") == plain
+    expect output_of("report run") == plain
+    expect output_of("report run --window 1ms --ahead top=0s") == plain
   })
 }
 
@@ -417,7 +407,7 @@ test "a whole report on corrected times, with a counter ahead or the other one b
   with_machine(() => {
     _ = report_on(["top @0 @10 @2 @9.5", "bottom @0 @10 @0.5 @3.0002"])
     add_file("photos/a.jpg", Moment.from_seconds(new_year + 3) + 500ms)
-    expect again("--photos photos --ahead bottom=1s") == """
+    expect output_of("report run --photos photos --ahead bottom=1s") == """
       Began               2027-01-01 00:00:00 UTC
       Judged until        2027-01-01 00:00:09 UTC
       Not yet judged      1 hit, waiting for top, bottom
@@ -439,7 +429,7 @@ test "a whole report on corrected times, with a counter ahead or the other one b
       1  2027-01-01 00:00:02.000000  top+bottom  200 µs  a.jpg, 1.5 s after
 
       """
-    expect again("--photos photos --ahead top=-1s") == """
+    expect output_of("report run --photos photos --ahead top=-1s") == """
       Began               2027-01-01 00:00:00 UTC
       Judged until        2027-01-01 00:00:10 UTC
       Not yet judged      1 hit, waiting for top, bottom
@@ -473,14 +463,11 @@ test "a counter's silences move with its hits, and its late hits stay unused" {
     load("top @0 @10 @0.5 @3.5 @4.5 @9.5")
     load("bottom @0 @5 @0.5 @4.5002")
     load("bottom @6 @10 @6.5")
-    desk.signal(:term)
-    expect desk.wait_for_exit(5s) == 0
-    _ = start_desk("top bottom --delay 1s", new_year)
-    wait(3s)
+    stop_waiting(desk)
 
     for late in [0, 1] {
       if late == 1 { load("bottom @5 @6 @5.5", "late") }
-      printed = again("--ahead bottom=1s")
+      printed = output_of("report run --ahead bottom=1s")
       expect row(printed, "Live time") == "8 s" and count_in(printed, "Coincidences") == 1
       expect row(printed, "1") == "2027-01-01 00:00:03.500000  top+bottom  200 µs"
       expect row(printed, "2027-01-01 00:00:04")?.words().list() == ["1", "s", "bottom"]
@@ -499,7 +486,7 @@ test "a correction that's longer than the run leaves nothing judged, even at the
   with_machine(() => {
     _ = start_desk("top bottom --delay 5m", start)
     for line in late_cable() { expect talk(with_times("{line}\n", start)) == ["ok"] }
-    printed = again("--ahead bottom=1h")
+    printed = output_of("report run --ahead bottom=1h")
     expect row(printed, "Judged until") == began and row(printed, "Live time") == "0"
     expect row(printed, "Not yet judged") == "12 hits, waiting for top, bottom"
     expect counts_for(printed, "top") == [0, 0, 0] and counts_for(printed, "bottom") == [0, 12, 0]
@@ -517,8 +504,9 @@ test "with no corrections and the run's own window, any run has its plain report
 
 // Returns the table that --every adds, and checks that the rest of the report is as it was.
 fn table_for(length: Str, options: Str = "") -> Text {
-  sections = again("--every {length} {options}").split_text("\n\n").list()
-  expect (sections[..2] + sections[3..]).join("\n\n").trim_end() == again(options).trim_end()
+  sections = output_of("report run --every {length} {options}").split_text("\n\n").list()
+  expect (sections[..2] + sections[3..]).join("\n\n").trim_end()
+    == output_of("report run {options}").trim_end()
   sections[2].trim_end()
 }
 
@@ -534,7 +522,7 @@ test "a run is cut into stretches, and a short last one doesn't look like a dip"
       2027-01-01 00:01:00  1 min 0 s             0         0
       2027-01-01 00:02:00       30 s             2      4.00
       """
-    expect again("--every 1m") == plain.replace("\n#  ", "\n{by_minutes}\n\n#  ")
+    expect output_of("report run --every 1m") == plain.replace("\n#  ", "\n{by_minutes}\n\n#  ")
     for length in ["1h", "150s", "99999999h"] {
       expect table_for(length) == """
         Stretch from                For  Coincidences  A minute
@@ -583,14 +571,15 @@ test "the stretches are those of the run as it's judged again" {
       2027-01-01 00:00:10  10 s             1      6.00
       2027-01-01 00:00:20   1 s             0         0
       """
-    expect again("--every 10s --ahead bottom=1h") == again("--ahead bottom=1h")
+    expect output_of("report run --every 10s --ahead bottom=1h")
+      == output_of("report run --ahead bottom=1h")
   })
 }
 
 test "the stretches only cover judged time, and there's no table without any" {
   with_machine(() => {
     plain = report_on([])
-    expect again("--every 10s") == plain
+    expect output_of("report run --every 10s") == plain
     load("top @0 @60 @22 @45")
     load("bottom @0 @25 @22.0002")
     expect table_for("10s") == """
@@ -610,7 +599,7 @@ test "silent time is in no stretch's rate, and the last ends with the latest rep
     load("side @5 @34")
     wait(7s)
     add_file("photos/a.jpg", Moment.from_seconds(new_year + 3))
-    expect row(again(""), "Coincidences") == "2, or 8.00 a minute"
+    expect row(output_of("report run"), "Coincidences") == "2, or 8.00 a minute"
     expect table_for("10s", "--photos photos") == """
       Stretch from          For  Coincidences  A minute
       2027-01-01 00:00:00  10 s             1      6.00
@@ -625,7 +614,8 @@ test "there's no table if the desk has given up on counters that never reported"
   with_machine(() => {
     _ = start_desk("top bottom --delay 1s", new_year)
     wait(3s)
-    expect again("").contains("Silent from") and again("--every 1s") == again("")
+    expect output_of("report run").contains("Silent from")
+      and output_of("report run --every 1s") == output_of("report run")
   })
 }
 
@@ -691,7 +681,7 @@ test "chance allows for a noisy minute, and the report says so" {
     printed = report_on(ten_minutes_at(1, late))
     expect printed.contains("\nExpected by chance  {by_chance}\n{unsteady_row}\nCounter ")
     expect count_in(printed, "Coincidences") == 0
-    expect again("--window 1ms") == printed
+    expect output_of("report run --window 1ms") == printed
     _ = table_for("10s")
   })
 }
@@ -707,14 +697,15 @@ test "the figure for steady rates stays, unless the minutes add up to a tenth mo
 test "a run that's judged again has its minutes on corrected times, and with the new window" {
   with_machine(() => {
     load_run(ten_minutes_at(1, 40))
-    expect again("--window 500us").contains("\nExpected by chance  92.8\n{unsteady_row}")
+    expect output_of("report run --window 500us")
+      .contains("\nExpected by chance  92.8\n{unsteady_row}")
 
     // Half of the noise moves into the minute before, which gives 8 × 0.120 + 48.4 + 88.9.
-    expect again("--ahead top=30s --ahead bottom=30s")
+    expect output_of("report run --ahead top=30s --ahead bottom=30s")
       .contains("\nExpected by chance  138\n{unsteady_row}")
 
     // This parts the two counters' noisy minutes.
-    parted = again("--ahead top=-1m")
+    parted = output_of("report run --ahead top=-1m")
     expect row(parted, "Expected by chance") == "5.72" and row(parted, "Unsteady rates") is none
   })
 }

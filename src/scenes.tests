@@ -1,7 +1,7 @@
 // Helpers for the tests that run the real main on a simulated machine.
 import net
 import streams
-import server/scenarios { HostProcess, becomes_true, main_host, start_command }
+import server/scenarios { HostProcess, becomes_true, main_host, run_command, start_command, wait }
 import ./main
 
 // The simulated clock starts just after this, on 2027-03-01 at 09:00 UTC.
@@ -14,6 +14,21 @@ pub fn start_desk(arguments: Str = "top bottom", since: Int = nine - 60) -> Host
   desk = start_command("serve run {arguments} --since {Moment.from_seconds(since)}")
   expect becomes_true(5s, () => desk.stderr().contains("listening at"))
   desk
+}
+
+// Has a desk of top and bottom stop waiting for what its recordings lack, the way README.md says.
+pub fn stop_waiting(desk: HostProcess) {
+  desk.signal(:term)
+  expect desk.wait_for_exit(5s) == 0
+  _ = start_desk("top bottom --delay 1s", new_year)
+  wait(3s)
+}
+
+// Returns what a command prints. It has to succeed, and log nothing.
+pub fn output_of(command: Str) -> Text {
+  result = run_command(command)
+  expect result.exit_code == 0 and result.stderr == ""
+  result.stdout
 }
 
 // Replaces each @ and the whole seconds after it with that time after `origin`.

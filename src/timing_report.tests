@@ -1,14 +1,10 @@
 import random
 import server/scenarios { CommandResult, read_file_bytes, run_command }
-import ./scenes { coarse_times, each_second, late_cable, load_run, start_desk, with_machine }
+import ./scenes {
+  coarse_times, each_second, late_cable, load_run, output_of, start_desk, with_machine,
+}
 
 with scenarios
-
-fn timing_with(options: Str = "") -> Text {
-  result = run_command("timing run {options}")
-  expect result.exit_code == 0 and result.stderr == ""
-  result.stdout
-}
 
 // Returns the table's 41 rows, with one space between words.
 fn rows_in(printed: Str) -> List<Text> {
@@ -31,7 +27,7 @@ test "a whole table, for a counter whose hits are 4 ms late" {
     }
 
     expected.add("\nbottom: peak at 4 ms, with 12 pairs against a median of 0. ")
-    expect timing_with() == expected + "Try --ahead bottom=4ms\n"
+    expect output_of("timing run") == expected + "Try --ahead bottom=4ms\n"
   })
 }
 
@@ -46,7 +42,7 @@ test "the suggestion includes the correction that was given" {
       ("--ahead top=10ms", "14 ms", "Try --ahead bottom=14ms"),
       ("--window 250us", "4.2 ms", "Try --ahead bottom=4.25ms"),
     ] {
-      expect lines_under(timing_with(options))
+      expect lines_under(output_of("timing run {options}"))
         == ["bottom: peak at {peak}, with 12 pairs against a median of 0. {next}"]
     }
   })
@@ -56,8 +52,8 @@ test "a suggestion can be pasted, even for a name that looks like an option" {
   with_machine(() => {
     load_run(late_cable() + ["-x @0 @20 {each_second(12, "00009")}"], "top bottom --optional=-x")
     window = "--window 1001ns"
-    expect lines_under(timing_with(window))[1].ends_with(". Try --ahead -x=-10.01µs")
-    expect lines_under(timing_with("{window} --ahead -x=-10.01µs"))[1]
+    expect lines_under(output_of("timing run {window}"))[1].ends_with(". Try --ahead -x=-10.01µs")
+    expect lines_under(output_of("timing run {window} --ahead -x=-10.01µs"))[1]
       .ends_with(". No change is needed")
   })
 }
@@ -77,7 +73,7 @@ test "each other counter has a column, and a hit that's too near the start takes
       "side @0 @20 {each_second(9, "0065")} {each_second(9, "0071")}",
     ]
     load_run(lines, "top bottom --optional side")
-    printed = timing_with()
+    printed = output_of("timing run")
     expect printed.starts_with("Ahead of top  bottom  side\n")
     expect rows_with_pairs(printed) == ["-2 ms 9 0", "7 ms 0 18"]
     expect lines_under(printed) == [
@@ -90,7 +86,7 @@ test "each other counter has a column, and a hit that's too near the start takes
 test "the width is a multiple of the time step" {
   with_machine(() => {
     load_run(coarse_times())
-    printed = timing_with()
+    printed = output_of("timing run")
     expect rows_in(printed) == List.filled_by(41, n => match 10 * n - 200 {
       0 => "0 0"
       20 => "20 ms 30"
@@ -98,7 +94,7 @@ test "the width is a multiple of the time step" {
     })
 
     expect printed.ends_with(". Try --ahead bottom=20ms\n")
-    expect rows_in(timing_with("--window 11ms"))[21] == "20 ms 30"
+    expect rows_in(output_of("timing run --window 11ms"))[21] == "20 ms 30"
   })
 }
 
@@ -106,7 +102,7 @@ test "with no live time, or a window that's longer than the run, there's no peak
   with_machine(() => {
     load_run(late_cable())
     for options in ["--ahead bottom=1h", "--window 1s", "--window 2500000h"] {
-      printed = timing_with(options)
+      printed = output_of("timing run {options}")
       expect rows_in(printed).all(row => row.ends_with(" 0"))
       expect lines_under(printed) == ["bottom: no clear peak"]
     }
@@ -145,14 +141,14 @@ test "a wide window leads step by step to the correction, and never says that al
       ("--ahead bottom=40ms --window 1ms", "3 ms", "Try --ahead bottom=43ms"),
       ("--window 4ms", "44 ms", "Look closer with --ahead bottom=44ms --window 1ms"),
     ] {
-      expect lines_under(timing_with(options))
+      expect lines_under(output_of("timing run {options}"))
         == ["bottom: peak at {peak}, with 300 pairs against a median of 0. {next}"]
     }
 
     expect run_command("report run --ahead bottom=43ms").stdout
       .contains("\nCoincidences        300,")
     for options in ["", "--window 2ms"] {
-      expect lines_under(timing_with(options)) == ["bottom: no clear peak"]
+      expect lines_under(output_of("timing run {options}")) == ["bottom: no clear peak"]
     }
   })
 }
@@ -162,7 +158,8 @@ test "a closer look is exact, unless that would be off the time step at its wind
     (top, late) = (each_second(30, "001"), each_second(30, "151"))
     lines: List<Text> = ["top @0 @40 {top}", "bottom @0 @40 {late}", "side @0 @40 {late}"]
     load_run(lines, "top bottom --optional side")
-    expect lines_under(timing_with("--window 123456789ns")).map(line => line.cut('=').1 else "")
+    expect lines_under(output_of("timing run --window 123456789ns"))
+        .map(line => line.cut('=').1 else "")
       == ["123ms --window 12.345678ms", "123.456789ms --window 12.345678ms"]
   })
 }
@@ -180,11 +177,12 @@ test "pasting the advice, from any wide window, ends in a report that has every 
   late = rng.between(-19 * window, 19 * window) / step * step
   with_machine(() => {
     load_run(["top @0 @1000 {rays_late_by(step)}", "bottom @0 @1000 {rays_late_by(step + late)}"])
-    var options = "--window {window}us", line = copy lines_under(timing_with(options))[0]
+    var options = "--window {window}us"
+    var line = copy lines_under(output_of("timing run {options}"))[0]
     for _ in 0..3 {
       (_, some(closer)) = line.cut_text(". Look closer with ") else break
       options = closer
-      line = lines_under(timing_with(options))[0]
+      line = lines_under(output_of("timing run {options}"))[0]
     }
 
     correction = if line.ends_with(". No change is needed") {
