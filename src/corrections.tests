@@ -1,5 +1,7 @@
 import server/scenarios { CommandResult, run_command }
-import ./scenes { coarse_times, each_second, late_cable, load_run, stop_waiting, with_machine }
+import ./scenes {
+  coarse_times, each_second, late_cable, load_run, new_year, stop_waiting, with_machine,
+}
 
 with scenarios
 
@@ -21,7 +23,7 @@ fn is_refused(options: Str, reason: Str) -> Bool {
 
 test "a bad option is refused, with its reason" {
   with_machine(() => {
-    load_run(late_cable())
+    load_run(new_year, late_cable())
     expect is_refused("--ahead middle=1ms", "this run has no counter named middle")
     expect is_refused(
       "--ahead bottom",
@@ -38,7 +40,7 @@ const off_step = "the correction for bottom has to be a multiple of the time ste
 
 test "a required counter's correction has to be a multiple of the time step" {
   with_machine(() => {
-    load_run(coarse_times() + ["side @0 @100"], "top bottom --optional side")
+    load_run(new_year, coarse_times() + ["side @0 @100"], "top bottom --optional side")
     printed = run_command("report run --ahead bottom=20ms --ahead side=15ms").stdout
     expect printed.contains("Time step           10 ms\nCoincidences        30,")
     expect is_refused("--ahead bottom=15ms", off_step)
@@ -48,7 +50,7 @@ test "a required counter's correction has to be a multiple of the time step" {
 
 test "the window that's asked for decides whether there's a time step to keep to" {
   with_machine(() => {
-    load_run(coarse_times(), "top bottom --window {each("1ms", "2s")}")
+    load_run(new_year, coarse_times(), "top bottom --window {each("1ms", "2s")}")
     expect is_refused("--window 1s --ahead bottom=15ms", off_step)
     expect run_command("report run --window 1001ms --ahead bottom=15ms").exit_code == 0
   })
@@ -58,9 +60,10 @@ test "a step has to be kept to even if there's no live time to show it without t
   count = each(19, 20)
   an_hour_on = List.filled_by(count, n => "@{3601 + n}.01").join(" ")
   with_machine(() => {
-    desk = scenes.start_desk("top bottom --delay 5m", scenes.new_year)
-    scenes.load("top @0 @100 {each_second(count, "01")}")
-    scenes.load("bottom @3600 @3700 {an_hour_on}")
+    desk = load_run(new_year, [
+      "top @0 @100 {each_second(count, "01")}",
+      "bottom @3600 @3700 {an_hour_on}",
+    ])
     stop_waiting(desk)
 
     expect not run_command("report run").stdout.contains("Time step")

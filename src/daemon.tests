@@ -1,18 +1,19 @@
 import server/scenarios { CommandResult, kill, main_host, power_loss, run_command, wait }
-import ./scenes { start_desk, talk, with_machine }
+import ./scenes { nine, start_desk, talk, with_machine }
 
 with scenarios
 
 test "each line gets its answer, in order" {
   with_machine(() => {
     _ = start_desk("top bottom --optional side")
-    expect talk("top @-60 @0 @-5\nleft @0 @1\ntop @-1 @1\ntop @0 @60\nside @-70 @-60\r\n") == [
-      "ok",
-      "error: this run has no counter of that name",
-      "repeated",
-      "error: TO is further ahead of the desk's clock than the allowed delay",
-      "early",
-    ]
+    expect talk(nine, "top @-60 @0 @-5\nleft @0 @1\ntop @-1 @1\ntop @0 @60\nside @-70 @-60\r\n")
+      == [
+        "ok",
+        "error: this run has no counter of that name",
+        "repeated",
+        "error: TO is further ahead of the desk's clock than the allowed delay",
+        "early",
+      ]
   })
 }
 
@@ -20,24 +21,24 @@ test "a report is late once the delay has run out, and not before" {
   with_machine(() => {
     _ = start_desk("top bottom --delay 5s")
     wait(4s)
-    expect talk("top @-60 @0\n") == ["ok"]
+    expect talk(nine, "top @-60 @0\n") == ["ok"]
     wait(3s)
-    expect talk("bottom @-60 @0\nbottom @3 @4\n") == ["late", "ok"]
+    expect talk(nine, "bottom @-60 @0\nbottom @3 @4\n") == ["late", "ok"]
   })
 }
 
 test "a line that was cut off isn't used" {
   with_machine(() => {
     _ = start_desk()
-    expect talk("top @-60 @0 @-5") == ["error: the last line has no ending"]
-    expect talk("top @-60 @0 @-5 @-4\n") == ["ok"]
+    expect talk(nine, "top @-60 @0 @-5") == ["error: the last line has no ending"]
+    expect talk(nine, "top @-60 @0 @-5 @-4\n") == ["ok"]
   })
 }
 
 test "a line that's too long is refused, and the next is read" {
   with_machine(() => {
     _ = start_desk()
-    expect talk("x".repeat(1 << 20) + "\ntop @-60 @0\n")
+    expect talk(nine, "x".repeat(1 << 20) + "\ntop @-60 @0\n")
       == ["error: the line is longer than 1 MiB", "ok"]
   })
 }
@@ -45,10 +46,10 @@ test "a line that's too long is refused, and the next is read" {
 test "an answered report outlasts a kill or a power cut" {
   with_machine(() => {
     _ = start_desk()
-    expect talk("top @-60 @0\n") == ["ok"]
+    expect talk(nine, "top @-60 @0\n") == ["ok"]
     if each(true, false) { kill() } else { power_loss() }
     _ = start_desk()
-    expect talk("top @-60 @0\n") == ["repeated"]
+    expect talk(nine, "top @-60 @0\n") == ["repeated"]
   })
 }
 
@@ -76,10 +77,10 @@ test "a setup that makes no sense is refused" {
 test "a coincidence is listed when the slowest counter has reported past it" {
   with_machine(() => {
     desk = start_desk("top bottom --optional side")
-    _ = talk("bottom @-60 @0 @-5.0003\ntop @-60 @0 @-5 @-3\nside @-60 @-5\n")
+    _ = talk(nine, "bottom @-60 @0 @-5.0003\ntop @-60 @0 @-5 @-3\nside @-60 @-5\n")
     wait(5s)
     expect desk.stdout() == ""
-    _ = talk("side @-5 @0 @-5.001\n")
+    _ = talk(nine, "side @-5 @0 @-5.001\n")
     expect desk.stdout() == "#1  2027-03-01 08:59:55.000000  top+bottom+side  spread 1 ms\n"
   })
 }
@@ -87,11 +88,11 @@ test "a coincidence is listed when the slowest counter has reported past it" {
 test "a stalled counter holds up the rest only for the delay" {
   with_machine(() => {
     desk = start_desk("top bottom --optional side --delay 5s")
-    _ = talk("top @-60 @4 @-5\nbottom @-60 @4 @-5\n")
+    _ = talk(nine, "top @-60 @4 @-5\nbottom @-60 @4 @-5\n")
     wait(7s)
     expect desk.stdout() == "#1  2027-03-01 08:59:55.000000  top+bottom  spread 0\n"
     expect desk.stderr().ends_with("run/socket\n\"side\" is silent\n")
-    _ = talk("side @0 @4\n")
+    _ = talk(nine, "side @0 @4\n")
     expect desk.stderr().ends_with("\"side\" is silent\n\"side\" is reporting\n")
   })
 }
@@ -100,8 +101,8 @@ test "it carries on when its output has been closed" {
   with_machine(() => {
     desk = start_desk()
     desk.close_output()
-    _ = talk("top @-60 @-5 @-7\nbottom @-60 @-5 @-7\n")
-    expect talk("top @-5 @0 @-3\nbottom @-5 @0 @-3\n") == ["ok", "ok"]
+    _ = talk(nine, "top @-60 @-5 @-7\nbottom @-60 @-5 @-7\n")
+    expect talk(nine, "top @-5 @0 @-3\nbottom @-5 @0 @-3\n") == ["ok", "ok"]
     expect desk.stderr().count("no more will be printed") == 1
     expect run_command("report run").stdout.contains("Coincidences        2,")
   })
@@ -120,6 +121,6 @@ test "a desk whose folder was replaced leaves the new desk's socket alone" {
     _ = start_desk("top bottom --delay 1h")
     first.signal(:term)
     expect first.wait_for_exit(1s) == 0
-    expect talk("top @-60 @0\n") == ["ok"]
+    expect talk(nine, "top @-60 @0\n") == ["ok"]
   })
 }

@@ -1,7 +1,7 @@
 // The daemon and its readers together.
 import tasks
 import server/scenarios { power_loss, run_command, wait }
-import ./scenes { start_desk, talk, with_machine, with_times }
+import ./scenes { nine, run_send, start_desk, talk, with_machine }
 
 with scenarios
 
@@ -15,7 +15,7 @@ table Reader | lines: Str {
 }
 
 fn run_reader(reader: Reader) -> Int {
-  run_command("send run {reader.name} --retry-for 2s", input: with_times(reader.lines)).exit_code
+  run_send(nine, "{reader.name} --retry-for 2s", reader.lines).exit_code
 }
 
 // These two come before the gap, which is waited for.
@@ -43,7 +43,7 @@ test "whatever fails, no answered report is lost, and no hit is counted twice" {
     second = start_desk(setup)
     for index, reader in Reader.all {
       if exit_codes[index] == 0 {
-        expect talk("{reader.name} @-56 @-55\n{reader.name} @-21 @-20\n")
+        expect talk(nine, "{reader.name} @-56 @-55\n{reader.name} @-21 @-20\n")
           == ["repeated", "repeated"]
       }
 
@@ -68,7 +68,7 @@ test "--window and --max-gap are the ones that are applied" {
       ("top", "alive @-60\n@-58\n@-56\nalive @-55\n@-50\nalive @-49\n"),
       ("bottom", "alive @-60\n@-58.02\n@-56.020000001\nalive @-53\nalive @-52\nalive @-49\n"),
     ] {
-      expect run_command("send run {name} --max-gap 3s", input: with_times(lines)).exit_code == 0
+      expect run_send(nine, "{name} --max-gap 3s", lines).exit_code == 0
     }
 
     wait(12s)

@@ -7,7 +7,7 @@ import ./instants { Instant }
 import ./merging { Report }
 import ./scenes {
   late_cable, load, load_run, new_year, nine, output_of, start_desk, stop_waiting, talk,
-  with_machine, with_times,
+  with_machine,
 }
 import ./setups { Setup }
 import ./spans { Span }
@@ -40,7 +40,7 @@ fn add_photo(name: Str, seconds_after_nine: Int) {
 // About a minute in which bottom is silent for 10 s, and its report of that time comes too late.
 fn record_a_minute() {
   _ = start_desk("top bottom --optional side --delay 2s")
-  _ = talk("""
+  _ = talk(nine, """
     top @-60 @2 @-56.5 @-45 @-35 @-20 @-10
     bottom @-60 @-40 @-56.5004
     side @-60 @2 @-20.00002
@@ -48,7 +48,7 @@ fn record_a_minute() {
 
     """)
   wait(2s + 500ms)
-  expect talk("bottom @-40 @-30 @-35\n") == ["late"]
+  expect talk(nine, "bottom @-40 @-30 @-35\n") == ["late"]
 }
 
 test "a whole report" {
@@ -167,17 +167,13 @@ fn count_in(printed: Str, label: Str) -> Int? {
 // Returns none if the figure is marked.
 fn unmarked_chance(printed: Str) -> F64? { (try row(printed, "Expected by chance")).to_float() }
 
-fn report_on(lines: [Text], counters: Str = "top bottom") -> Text {
-  load_run(lines, counters)
-  output_of("report run")
-}
-
 test "times in whole milliseconds are shown, and chance allows for them" {
   with_machine(() => {
-    printed = report_on([
+    load_run(new_year, [
       "top @0 @100 {every_so_often(1000, 1, 100)}",
       "bottom @0 @100 {every_so_often(1000, 51, 100)}",
     ])
+    printed = output_of("report run")
     expect unmarked_chance(printed) is some(matches) and 28.0 <= matches <= 31.0
     expect printed.contains("""
       Window              1 ms
@@ -189,10 +185,11 @@ test "times in whole milliseconds are shown, and chance allows for them" {
 
 test "chance allows for a time step that's longer than the window" {
   with_machine(() => {
-    printed = report_on([
+    load_run(new_year, [
       "top @0 @1000 {every_so_often(1000, 10, 1000)}",
       "bottom @0 @1000 {every_so_often(1000, 510, 1000)}",
     ])
+    printed = output_of("report run")
     expect unmarked_chance(printed) is some(matches) and 9.5 <= matches <= 10.5
     expect row(printed, "Time step") == "10 ms"
   })
@@ -200,10 +197,11 @@ test "chance allows for a time step that's longer than the window" {
 
 test "one hit with a fine time is enough to leave out the time step" {
   with_machine(() => {
-    printed = report_on([
+    load_run(new_year, [
       "top @0 @100 @0.001001 {every_so_often(999, 101, 100)}",
       "bottom @0 @100 {every_so_often(1000, 51, 100)}",
     ])
+    printed = output_of("report run")
     expect row(printed, "Time step") is none and row(printed, "Expected by chance") == "19.6"
   })
 }
@@ -216,16 +214,15 @@ test "the time step takes 20 hits on each required counter, and ignores optional
       "bottom @0 @100 {every_so_often(count, 51, 100)}",
       "side @0 @100 @7.123456",
     ]
-    step = row(report_on(lines, "top bottom --optional side"), "Time step")
+    load_run(new_year, lines, "top bottom --optional side")
+    step = row(output_of("report run"), "Time step")
     expect if count == 20 { step == "1 ms" } else { step is none }
   })
 }
 
 test "hits that are waiting are counted, until they're judged" {
   with_machine(() => {
-    desk = start_desk("top bottom --delay 5m", new_year)
-    load("top @1 @11 @2.0001 @5.5001 @7.25")
-    load("bottom @1 @11 @2.0003 @5.5002")
+    desk = load_run(new_year, ["top @1 @11 @2.0001 @5.5001 @7.25", "bottom @1 @11 @2.0003 @5.5002"])
     waiting = output_of("report run")
     expect waiting.contains("""
       Judged until        2027-01-01 00:00:00 UTC
@@ -244,9 +241,9 @@ test "hits that are waiting are counted, until they're judged" {
 test "a hit at the moment that's waited for is counted once, even if it was sent twice" {
   with_machine(() => {
     _ = start_desk("top bottom --optional side --delay 5m", new_year)
-    for answer in ["ok", "repeated"] { load("top @0 @10 @2.0001 @4", answer) }
-    load("bottom @0 @10 @2.0003")
-    load("side @0 @4")
+    for answer in ["ok", "repeated"] { load(new_year, "top @0 @10 @2.0001 @4", answer) }
+    load(new_year, "bottom @0 @10 @2.0003")
+    load(new_year, "side @0 @4")
     printed = output_of("report run")
     expect row(printed, "Not yet judged") == "1 hit, waiting for side"
     expect ["Coincidences", "top", "bottom", "side (optional)"].map(
@@ -303,7 +300,7 @@ test "each hit that was taken is in one of Hits, Set aside and Not yet judged" (
 
 test "a link to a picture is a photograph, and a broken one is named" {
   with_machine(() => {
-    _ = report_on(["top @0 @10 @2.0001", "bottom @0 @10 @2.0003"])
+    load_run(new_year, ["top @0 @10 @2.0001", "bottom @0 @10 @2.0003"])
     add_file("photos/b.jpg", Moment.from_seconds(new_year + 9))
     add_file("camera/1.jpg", Moment.from_seconds(new_year + 3) + 100us)
     add_link("photos/a.jpg", "../camera/1.jpg")
@@ -343,7 +340,7 @@ test "links give the report that copies would, and each one that's left out is n
   entries: Map<FileName, Entry>,
 ) {
   with_machine(() => {
-    _ = report_on(["top @0 @10 @2", "bottom @0 @10 @2"])
+    load_run(new_year, ["top @0 @10 @2", "bottom @0 @10 @2"])
     after = Moment.from_seconds(new_year + 2)
     for folder in ["photos", "copies"] { add_file("{folder}/.original", after + 100ms) }
     add_file("camera/raw data", after + 200ms)
@@ -380,7 +377,8 @@ fn counts_for(printed: Str, label: Str) -> List<Int?> {
 
 test "a counter whose hits are 4 ms late is rescued by a correction, or by a wider window" {
   with_machine(() => {
-    plain = report_on(late_cable())
+    load_run(new_year, late_cable())
+    plain = output_of("report run")
     expect count_in(plain, "Coincidences") == 0
 
     rescued = output_of("report run --ahead bottom=4ms")
@@ -405,7 +403,7 @@ test "a counter whose hits are 4 ms late is rescued by a correction, or by a wid
 
 test "a whole report on corrected times, with a counter ahead or the other one behind" {
   with_machine(() => {
-    _ = report_on(["top @0 @10 @2 @9.5", "bottom @0 @10 @0.5 @3.0002"])
+    load_run(new_year, ["top @0 @10 @2 @9.5", "bottom @0 @10 @0.5 @3.0002"])
     add_file("photos/a.jpg", Moment.from_seconds(new_year + 3) + 500ms)
     expect output_of("report run --photos photos --ahead bottom=1s") == """
       Began               2027-01-01 00:00:00 UTC
@@ -459,14 +457,15 @@ test "a whole report on corrected times, with a counter ahead or the other one b
 
 test "a counter's silences move with its hits, and its late hits stay unused" {
   with_machine(() => {
-    desk = start_desk("top bottom --delay 5m", new_year)
-    load("top @0 @10 @0.5 @3.5 @4.5 @9.5")
-    load("bottom @0 @5 @0.5 @4.5002")
-    load("bottom @6 @10 @6.5")
+    desk = load_run(new_year, [
+      "top @0 @10 @0.5 @3.5 @4.5 @9.5",
+      "bottom @0 @5 @0.5 @4.5002",
+      "bottom @6 @10 @6.5",
+    ])
     stop_waiting(desk)
 
     for late in [0, 1] {
-      if late == 1 { load("bottom @5 @6 @5.5", "late") }
+      if late == 1 { load(new_year, "bottom @5 @6 @5.5", "late") }
       printed = output_of("report run --ahead bottom=1s")
       expect row(printed, "Live time") == "8 s" and count_in(printed, "Coincidences") == 1
       expect row(printed, "1") == "2027-01-01 00:00:03.500000  top+bottom  200 µs"
@@ -484,8 +483,7 @@ test "a correction that's longer than the run leaves nothing judged, even at the
     (0, "1970-01-01 00:00:00 UTC", "1969-12-31 23:00:20"),
   )
   with_machine(() => {
-    _ = start_desk("top bottom --delay 5m", start)
-    for line in late_cable() { expect talk(with_times("{line}\n", start)) == ["ok"] }
+    load_run(start, late_cable())
     printed = output_of("report run --ahead bottom=1h")
     expect row(printed, "Judged until") == began and row(printed, "Live time") == "0"
     expect row(printed, "Not yet judged") == "12 hits, waiting for top, bottom"
@@ -512,10 +510,11 @@ fn table_for(length: Str, options: Str = "") -> Text {
 
 test "a run is cut into stretches, and a short last one doesn't look like a dip" {
   with_machine(() => {
-    plain = report_on([
+    load_run(new_year, [
       "top @0 @150 @10 @20 @30 @130 @140",
       "bottom @0 @150 @10.0002 @20.0002 @30.0002 @130.0002 @140.0002",
     ])
+    plain = output_of("report run")
     by_minutes = """
       Stretch from               For  Coincidences  A minute
       2027-01-01 00:00:00  1 min 0 s             3      3.00
@@ -541,7 +540,7 @@ test "a run is cut into stretches, and a short last one doesn't look like a dip"
 
 test "a coincidence is in the stretch of its first hit, and a boundary is in the later one" {
   with_machine(() => {
-    load_run(["top @0 @30 @9.9998 @20", "bottom @0 @30 @10.0002 @20.0002"])
+    load_run(new_year, ["top @0 @30 @9.9998 @20", "bottom @0 @30 @10.0002 @20.0002"])
     expect table_for("10s") == """
       Stretch from          For  Coincidences  A minute
       2027-01-01 00:00:00  10 s             1      6.00
@@ -553,7 +552,7 @@ test "a coincidence is in the stretch of its first hit, and a boundary is in the
 
 test "the stretches are those of the run as it's judged again" {
   with_machine(() => {
-    load_run(["top @0 @21 @9.5 @15", "bottom @0 @21 @10.5002 @16.0002"])
+    load_run(new_year, ["top @0 @21 @9.5 @15", "bottom @0 @21 @10.5002 @16.0002"])
     expect table_for("10s") == """
       Stretch from          For  Coincidences  A minute
       2027-01-01 00:00:00  10 s             0         0
@@ -578,10 +577,11 @@ test "the stretches are those of the run as it's judged again" {
 
 test "the stretches only cover judged time, and there's no table without any" {
   with_machine(() => {
-    plain = report_on([])
+    load_run(new_year, [])
+    plain = output_of("report run")
     expect output_of("report run --every 10s") == plain
-    load("top @0 @60 @22 @45")
-    load("bottom @0 @25 @22.0002")
+    load(new_year, "top @0 @60 @22 @45")
+    load(new_year, "bottom @0 @25 @22.0002")
     expect table_for("10s") == """
       Stretch from          For  Coincidences  A minute
       2027-01-01 00:00:00  10 s             0         0
@@ -594,9 +594,9 @@ test "the stretches only cover judged time, and there's no table without any" {
 test "silent time is in no stretch's rate, and the last ends with the latest report" {
   with_machine(() => {
     _ = start_desk("top bottom --optional side --delay 5s", new_year)
-    load("top @0 @30 @2 @12 @17 @25")
-    load("bottom @0 @15 @2.0002 @12.0002")
-    load("side @5 @34")
+    load(new_year, "top @0 @30 @2 @12 @17 @25")
+    load(new_year, "bottom @0 @15 @2.0002 @12.0002")
+    load(new_year, "side @5 @34")
     wait(7s)
     add_file("photos/a.jpg", Moment.from_seconds(new_year + 3))
     expect row(output_of("report run"), "Coincidences") == "2, or 8.00 a minute"
@@ -621,9 +621,9 @@ test "there's no table if the desk has given up on counters that never reported"
 
 test "a table of more than 10,000 rows is refused, and nothing else is printed" {
   with_machine(() => {
-    load_run(["top @0 @10000", "bottom @0 @10000"])
+    load_run(new_year, ["top @0 @10000", "bottom @0 @10000"])
     expect table_for("1s").lines().size == 1 + 10_000
-    for name in ["top", "bottom"] { load("{name} @10000 @10001") }
+    for name in ["top", "bottom"] { load(new_year, "{name} @10000 @10001") }
     add_file("photos/a.jpg", Moment.from_seconds(new_year))
     add_link("photos/b.jpg", "gone.jpg")
     expect run_command("report run --every 1s --photos photos") == CommandResult {
@@ -639,7 +639,7 @@ test "a stretch has to be a whole number of seconds, and at least one" {
   not_whole = "--every: has to be a whole number of seconds, and at least 1s"
   malformed = "--every has to be a length of time, such as 250ms, 30s or 1h30m"
   with_machine(() => {
-    load_run(late_cable())
+    load_run(new_year, late_cable())
     for (length, reason) in [
       ("0s", not_whole),
       ("500ms", not_whole),
@@ -678,7 +678,8 @@ test "chance allows for a noisy minute, and the report says so" {
   (late, by_chance) =
     each((40, "179"), (80, "739 or fewer, since the window is too wide for these rates"))
   with_machine(() => {
-    printed = report_on(ten_minutes_at(1, late))
+    load_run(new_year, ten_minutes_at(1, late))
+    printed = output_of("report run")
     expect printed.contains("\nExpected by chance  {by_chance}\n{unsteady_row}\nCounter ")
     expect count_in(printed, "Coincidences") == 0
     expect output_of("report run --window 1ms") == printed
@@ -689,14 +690,15 @@ test "chance allows for a noisy minute, and the report says so" {
 test "the figure for steady rates stays, unless the minutes add up to a tenth more and 1 more" {
   (early, late, by_chance) = each((1, 3, "1.72"), (10, 10, "118"), (10, 20, "142"))
   with_machine(() => {
-    printed = report_on(ten_minutes_at(early, late))
+    load_run(new_year, ten_minutes_at(early, late))
+    printed = output_of("report run")
     expect printed.contains("\nExpected by chance  {by_chance}\n\nCounter ")
   })
 }
 
 test "a run that's judged again has its minutes on corrected times, and with the new window" {
   with_machine(() => {
-    load_run(ten_minutes_at(1, 40))
+    load_run(new_year, ten_minutes_at(1, 40))
     expect output_of("report run --window 500us")
       .contains("\nExpected by chance  92.8\n{unsteady_row}")
 
@@ -712,7 +714,7 @@ test "a run that's judged again has its minutes on corrected times, and with the
 
 test ".heif and .pef are pictures, and whatever else is in the folder is named" {
   with_machine(() => {
-    load_run(["top @0 @100 @10.5", "bottom @0 @100 @10.5"])
+    load_run(new_year, ["top @0 @100 @10.5", "bottom @0 @100 @10.5"])
     for (name, ms) in [
       ("100CANON/a.jpg", 10_550),
       ("b.heif", 10_600),
@@ -761,7 +763,7 @@ fn add_entry(path: Str, kind: Kind, taken: Moment) {
 test "everything in the folder is a photograph, named, counted or hidden" (seed: u64) {
   var rng = random.new(seed)
   with_machine(() => {
-    load_run(["top @0 @10 @2", "bottom @0 @10 @2"])
+    load_run(new_year, ["top @0 @10 @2", "bottom @0 @10 @2"])
     taken = Moment.from_seconds(new_year + 3)
     add_file("photos/.original", taken)
 

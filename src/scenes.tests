@@ -1,11 +1,19 @@
 // Helpers for the tests that run the real main on a simulated machine.
+//
+// In their input, @5 is five seconds after an origin, which each call names. The decimal places are
+// added on, so @-5.25 is a quarter of a second after @-5.
 import net
 import streams
-import server/scenarios { HostProcess, becomes_true, main_host, run_command, start_command, wait }
+import server/scenarios {
+  CommandResult, HostProcess, becomes_true, main_host, run_command, start_command, wait,
+}
 import ./main
 
 // The simulated clock starts just after this, on 2027-03-01 at 09:00 UTC.
 pub const nine = 1_803_891_600
+
+// The start of 2027, which is the origin for recordings that were made earlier.
+pub const new_year = 1_798_761_600
 
 pub fn with_machine(scene: fn()) { scenarios.run(main.main, autostart: false, scene) }
 
@@ -32,7 +40,7 @@ pub fn output_of(command: Str) -> Text {
 }
 
 // Replaces each @ and the whole seconds after it with that time after `origin`.
-pub fn with_times(text: Str, origin: Int = nine) -> Text {
+pub fn with_times(origin: Int, text: Str) -> Text {
   parts = text.split('@').list()
   var whole = copy parts[0]
   for part in parts[1..] {
@@ -44,8 +52,8 @@ pub fn with_times(text: Str, origin: Int = nine) -> Text {
 }
 
 // Sends text to the socket, as a reader of one's own would, and returns all the answers.
-pub fn talk(text: Str) -> List<Text> {
-  main_host().run_function(() => exchange(with_times(text)) catch e { ["failed: {e}"] })
+pub fn talk(origin: Int, text: Str) -> List<Text> {
+  main_host().run_function(() => exchange(with_times(origin, text)) catch e { ["failed: {e}"] })
 }
 
 fn exchange(text: Str) -> List<Text> {
@@ -57,17 +65,24 @@ fn exchange(text: Str) -> List<Text> {
   answers
 }
 
-// Recordings are loaded into a run that began at the start of 2027.
-pub const new_year = 1_798_761_600
-
-// Sends a line whose times are in seconds after that.
-pub fn load(line: Str, answer: Str = "ok") {
-  expect talk(with_times("{line}\n", new_year)) == [answer]
+// Sends one line, and checks its answer.
+pub fn load(origin: Int, line: Str, answer: Str = "ok") {
+  expect talk(origin, "{line}\n") == [answer]
 }
 
-pub fn load_run(lines: [Text], arguments: Str = "top bottom") {
-  _ = start_desk("{arguments} --delay 5m", new_year)
-  for line in lines { load(line) }
+// Begins a run at the origin, and loads the lines into it. Returns its daemon.
+pub fn load_run(
+  origin: Int,
+  lines: [Text],
+  arguments: Str = "top bottom",
+) -> ignorable HostProcess {
+  desk = start_desk("{arguments} --delay 5m", origin)
+  for line in lines { load(origin, line) }
+  desk
+}
+
+pub fn run_send(origin: Int, arguments: Str, input: Str) -> CommandResult {
+  run_command("send run {arguments}", input: with_times(origin, input))
 }
 
 // Returns the times of a hit in each second from 1 to `count`, with these decimal places.

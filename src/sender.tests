@@ -2,21 +2,17 @@ import net
 import server/scenarios { CommandResult, main_host, run_command, start_command, wait }
 import ./instants
 import ./journal
-import ./scenes { start_desk, with_machine, with_times }
+import ./scenes { new_year, nine, run_send, start_desk, with_machine, with_times }
 
 with scenarios
-
-fn run_send(arguments: Str, input: Str) -> CommandResult {
-  run_command("send run {arguments}", input: with_times(input))
-}
 
 const first_listed = "#1  2027-03-01 08:59:05.000000  top+bottom  spread 200 µs\n"
 
 test "two readers' lines make a coincidence" {
   with_machine(() => {
     desk = start_desk()
-    expect run_send("top", "alive @-60\n@-55\n@-53\nalive @-50\n") == CommandResult {}
-    expect run_send("bottom", "alive @-60\n@-55.0002\nalive @-50\n") == CommandResult {}
+    expect run_send(nine, "top", "alive @-60\n@-55\n@-53\nalive @-50\n") == CommandResult {}
+    expect run_send(nine, "bottom", "alive @-60\n@-55.0002\nalive @-50\n") == CommandResult {}
     expect desk.stdout() == first_listed
   })
 }
@@ -24,19 +20,19 @@ test "two readers' lines make a coincidence" {
 test "a reader waits for the desk to start, and to come back" {
   with_machine(() => {
     top = start_command("send run top")
-    top.type_text(with_times("alive @-60\nalive @-58\n"))
+    top.type_text(with_times(nine, "alive @-60\nalive @-58\n"))
     wait(3s)
     first = start_desk()
     wait(1s)
 
     // The desk is away for longer than the allowed delay, which isn't the reader's fault.
     first.signal(:kill)
-    top.type_text(with_times("@-55\nalive @-50\n"))
+    top.type_text(with_times(nine, "@-55\nalive @-50\n"))
     top.close_input()
     wait(40s)
     second = start_desk()
     expect top.wait_for_exit(5s) == 0
-    expect run_send("bottom", "alive @-60\n@-55.0002\nalive @-50\n") == CommandResult {}
+    expect run_send(nine, "bottom", "alive @-60\n@-55.0002\nalive @-50\n") == CommandResult {}
     expect second.stdout() == first_listed
   })
 }
@@ -44,7 +40,7 @@ test "a reader waits for the desk to start, and to come back" {
 test "skipped lines and unused reports are logged, and the exit code says so" {
   with_machine(() => {
     _ = start_desk()
-    expect run_send("top", "@-50\nnoise\n@-48\n@-49\n@500\n@-47\n@-46") == CommandResult {
+    expect run_send(nine, "top", "@-50\nnoise\n@-48\n@-49\n@500\n@-47\n@-46") == CommandResult {
       exit_code: 1,
       stderr: """
         top: skipped line 2: expected TIME or `alive TIME`, and the end of the line
@@ -56,20 +52,20 @@ test "skipped lines and unused reports are logged, and the exit code says so" {
         """,
     }
 
-    expect run_send("top", "@-50\n").stderr.contains("reported before")
-    expect run_send("top", "@-70\n").stderr.contains("before the run began")
+    expect run_send(nine, "top", "@-50\n").stderr.contains("reported before")
+    expect run_send(nine, "top", "@-70\n").stderr.contains("before the run began")
     wait(12s)
-    expect run_send("top", "@-30\n").stderr.contains("after their time was judged")
+    expect run_send(nine, "top", "@-30\n").stderr.contains("after their time was judged")
   })
 }
 
 test "a wrong name or a missing desk ends the reader" {
   with_machine(() => {
-    missing = run_send("top --retry-for 5s", "@0\n")
+    missing = run_send(nine, "top --retry-for 5s", "@0\n")
     expect missing.exit_code == 1 and missing.stderr.contains("gave up on reaching the desk")
 
     _ = start_desk()
-    expect run_send("tpo", "@0\n")
+    expect run_send(nine, "tpo", "@0\n")
       == CommandResult { exit_code: 1, stderr: "desk: the desk has no counter of that name\n" }
   })
 }
@@ -77,7 +73,7 @@ test "a wrong name or a missing desk ends the reader" {
 test "a recording that begins before the run isn't cut short without a word" {
   with_machine(() => {
     _ = start_desk()
-    expect run_send("top", "alive @-70\n@-65\n@-55\nalive @-50\n") == CommandResult {
+    expect run_send(nine, "top", "alive @-70\n@-65\n@-55\nalive @-50\n") == CommandResult {
       exit_code: 1,
       stderr: "top: reports are from before the run began (see serve's --since)\n",
     }
@@ -87,12 +83,12 @@ test "a recording that begins before the run isn't cut short without a word" {
 test "a reader that had to wait for the desk still learns that its time was reported before" {
   with_machine(() => {
     first = start_desk()
-    expect run_send("top", "alive @-60\nalive @-50\n") == CommandResult {}
+    expect run_send(nine, "top", "alive @-60\nalive @-50\n") == CommandResult {}
     first.signal(:term)
     expect first.wait_for_exit(1s) == 0
 
     top = start_command("send run top")
-    top.type_text(with_times("alive @-60\n@-55\nalive @-50\n"))
+    top.type_text(with_times(nine, "alive @-60\n@-55\nalive @-50\n"))
     top.close_input()
     wait(1s)
     _ = start_desk()
@@ -119,16 +115,16 @@ test "wherever the desk was, a reader exits with 0 just when its recording was u
 
   with_machine(() => {
     desk = start_desk("top bottom --delay 1h")
-    _ = run_send("top", earlier.lines())
+    _ = run_send(nine, "top", earlier.lines())
 
     // The reader has been in touch with this desk before it gets to the recording.
     top = start_command("send run top")
-    top.type_text(with_times("alive @-30\nalive @-29\n"))
+    top.type_text(with_times(nine, "alive @-30\nalive @-29\n"))
     wait(200ms)
 
     if state is not :running { desk.signal(:kill) }
     if state is :restarted { _ = start_desk("top bottom --delay 1h") }
-    top.type_text(with_times(recording.lines()))
+    top.type_text(with_times(nine, recording.lines()))
     top.close_input()
     wait(200ms)
     if state is :stopped { _ = start_desk("top bottom --delay 1h") }
@@ -152,7 +148,7 @@ fn lose_first_answer() {
 test "a report whose answer was lost isn't taken for another reader's" {
   with_machine(() => {
     top = start_command("send run top")
-    top.type_text(with_times("alive @-60\n@-55\n"))
+    top.type_text(with_times(nine, "alive @-60\n@-55\n"))
     top.close_input()
     main_host().run_function(() => lose_first_answer() catch e { panic("{e}") })
     expect top.wait_for_exit(5s) == 0
@@ -164,21 +160,17 @@ fn gap_logged(name: Str, line: Int, length: Str) -> Text {
     + "A counter that was listening needs `alive` lines or a larger --max-gap\n"
 }
 
-fn send_recording(arguments: Str, input: Str) -> CommandResult {
-  run_command("send run {arguments}", input: with_times(input, scenes.new_year))
-}
-
 const slow_hits = "@1\n@5\n@30\n@40\n@60\n"
 
 test "each long gap is logged, and without any alive line the exit code says so too" {
   with_machine(() => {
-    _ = start_desk("top bottom --delay 5s", scenes.new_year)
-    expect send_recording("top", slow_hits) == CommandResult {
+    _ = start_desk("top bottom --delay 5s", new_year)
+    expect run_send(new_year, "top", slow_hits) == CommandResult {
       exit_code: 1,
       stderr: gap_logged("top", 3, "25 s") + gap_logged("top", 5, "20 s"),
     }
 
-    expect send_recording("bottom", "alive @0\n{slow_hits}")
+    expect run_send(new_year, "bottom", "alive @0\n{slow_hits}")
       == CommandResult { stderr: gap_logged("bottom", 4, "25 s") + gap_logged("bottom", 6, "20 s") }
 
     wait(7s)
@@ -190,8 +182,8 @@ test "each long gap is logged, and without any alive line the exit code says so 
 
 test "a larger --max-gap leaves nothing to log" {
   with_machine(() => {
-    _ = start_desk("top bottom --delay 5m", scenes.new_year)
-    expect send_recording("top --max-gap 30s", slow_hits) == CommandResult {}
+    _ = start_desk("top bottom --delay 5m", new_year)
+    expect run_send(new_year, "top --max-gap 30s", slow_hits) == CommandResult {}
   })
 }
 
@@ -211,14 +203,14 @@ test "no time between two lines goes silent without a word" (steps: List<(Later,
   }
 
   with_machine(() => {
-    _ = start_desk("top bottom --delay 5m", scenes.new_year)
+    _ = start_desk("top bottom --delay 5m", new_year)
     is_misleading = is_heard.has(false) and not input.contains("alive")
-    expect send_recording("top --max-gap 3s", input)
+    expect run_send(new_year, "top --max-gap 3s", input)
       == CommandResult { exit_code: Int(is_misleading), stderr: logged }
 
     desk = main_host().run_function(() => journal.read_run("run") catch e { panic("{e}") })
     for whole, expected in is_heard {
-      middle = (scenes.new_year + whole) * instants.second + instants.second / 2
+      middle = (new_year + whole) * instants.second + instants.second / 2
       expect desk.counters[0].heard.has(middle) == expected
     }
   })

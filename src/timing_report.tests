@@ -1,7 +1,7 @@
 import random
 import server/scenarios { CommandResult, read_file_bytes, run_command }
 import ./scenes {
-  coarse_times, each_second, late_cable, load_run, output_of, start_desk, with_machine,
+  coarse_times, each_second, late_cable, load_run, new_year, output_of, with_machine,
 }
 
 with scenarios
@@ -19,7 +19,7 @@ fn lines_under(printed: Str) -> List<Text> { printed.lines()[43..].map(line => "
 
 test "a whole table, for a counter whose hits are 4 ms late" {
   with_machine(() => {
-    load_run(late_cable())
+    load_run(new_year, late_cable())
     var expected = "Ahead of top  bottom\n"
     for ms in -20..=20 {
       expected.add((if ms == 0 { "0" } else { "{ms} ms" }).pad_end(18))
@@ -33,7 +33,7 @@ test "a whole table, for a counter whose hits are 4 ms late" {
 
 test "the suggestion includes the correction that was given" {
   with_machine(() => {
-    load_run(late_cable())
+    load_run(new_year, late_cable())
     for (options, peak, next) in [
       ("--ahead bottom=3ms", "1 ms", "Try --ahead bottom=4ms"),
       ("--ahead bottom=4ms", "0", "No change is needed"),
@@ -50,7 +50,11 @@ test "the suggestion includes the correction that was given" {
 
 test "a suggestion can be pasted, even for a name that looks like an option" {
   with_machine(() => {
-    load_run(late_cable() + ["-x @0 @20 {each_second(12, "00009")}"], "top bottom --optional=-x")
+    load_run(
+      new_year,
+      late_cable() + ["-x @0 @20 {each_second(12, "00009")}"],
+      "top bottom --optional=-x",
+    )
     window = "--window 1001ns"
     expect lines_under(output_of("timing run {window}"))[1].ends_with(". Try --ahead -x=-10.01µs")
     expect lines_under(output_of("timing run {window} --ahead -x=-10.01µs"))[1]
@@ -72,7 +76,7 @@ test "each other counter has a column, and a hit that's too near the start takes
       "bottom @0 @20 @0.0075 {early}",
       "side @0 @20 {each_second(9, "0065")} {each_second(9, "0071")}",
     ]
-    load_run(lines, "top bottom --optional side")
+    load_run(new_year, lines, "top bottom --optional side")
     printed = output_of("timing run")
     expect printed.starts_with("Ahead of top  bottom  side\n")
     expect rows_with_pairs(printed) == ["-2 ms 9 0", "7 ms 0 18"]
@@ -85,7 +89,7 @@ test "each other counter has a column, and a hit that's too near the start takes
 
 test "the width is a multiple of the time step" {
   with_machine(() => {
-    load_run(coarse_times())
+    load_run(new_year, coarse_times())
     printed = output_of("timing run")
     expect rows_in(printed) == List.filled_by(41, n => match 10 * n - 200 {
       0 => "0 0"
@@ -100,7 +104,7 @@ test "the width is a multiple of the time step" {
 
 test "with no live time, or a window that's longer than the run, there's no peak" {
   with_machine(() => {
-    load_run(late_cable())
+    load_run(new_year, late_cable())
     for options in ["--ahead bottom=1h", "--window 1s", "--window 2500000h"] {
       printed = output_of("timing run {options}")
       expect rows_in(printed).all(row => row.ends_with(" 0"))
@@ -113,8 +117,7 @@ test "looking changes nothing, and gives the same whether or not the desk is run
   with_machine(() => {
     expect run_command("timing run")
       == CommandResult { exit_code: 1, stderr: "desk: there's no run in run\n" }
-    desk = start_desk("top bottom --delay 5m", scenes.new_year)
-    for line in late_cable() { scenes.load(line) }
+    desk = load_run(new_year, late_cable())
 
     journal = ["run/journal.0", "run/journal.1"]
     saved = journal.map(path => read_file_bytes(path))
@@ -130,7 +133,7 @@ test "looking changes nothing, and gives the same whether or not the desk is run
 test "a wide window leads step by step to the correction, and never says that all is well" {
   top = List.filled_by(300, n => "@{10 + n}.500001").join(" ")
   with_machine(() => {
-    load_run(["top @0 @320 {top}", "bottom @0 @320 {top.replace(".500", ".543")}"])
+    load_run(new_year, ["top @0 @320 {top}", "bottom @0 @320 {top.replace(".500", ".543")}"])
     for (options, peak, next) in [
       ("--window 100ms", "0", "Look closer with --ahead bottom=0s --window 10ms"),
       (
@@ -157,7 +160,7 @@ test "a closer look is exact, unless that would be off the time step at its wind
   with_machine(() => {
     (top, late) = (each_second(30, "001"), each_second(30, "151"))
     lines: List<Text> = ["top @0 @40 {top}", "bottom @0 @40 {late}", "side @0 @40 {late}"]
-    load_run(lines, "top bottom --optional side")
+    load_run(new_year, lines, "top bottom --optional side")
     expect lines_under(output_of("timing run --window 123456789ns"))
         .map(line => line.cut('=').1 else "")
       == ["123ms --window 12.345678ms", "123.456789ms --window 12.345678ms"]
@@ -176,7 +179,10 @@ test "pasting the advice, from any wide window, ends in a report that has every 
   window = rng.between(1001, each(20_000, 500_000))
   late = rng.between(-19 * window, 19 * window) / step * step
   with_machine(() => {
-    load_run(["top @0 @1000 {rays_late_by(step)}", "bottom @0 @1000 {rays_late_by(step + late)}"])
+    load_run(new_year, [
+      "top @0 @1000 {rays_late_by(step)}",
+      "bottom @0 @1000 {rays_late_by(step + late)}",
+    ])
     var options = "--window {window}us"
     var line = copy lines_under(output_of("timing run {options}"))[0]
     for _ in 0..3 {
