@@ -1,6 +1,6 @@
 import server/scenarios { CommandResult, run_command }
 import ./scenes {
-  coarse_times, each_second, late_cable, load_run, new_year, stop_waiting, with_machine,
+  coarse_times, late_cable, load_run, new_year, spaced_hits, stop_waiting, with_machine,
 }
 
 with scenarios
@@ -58,11 +58,10 @@ test "the window that's asked for decides whether there's a time step to keep to
 
 test "a step has to be kept to even if there's no live time to show it without the correction" {
   count = each(19, 20)
-  an_hour_on = List.filled_by(count, n => "@{3601 + n}.01").join(" ")
   with_machine(() => {
     desk = load_run(new_year, [
-      "top @0 @100 {each_second(count, "01")}",
-      "bottom @3600 @3700 {an_hour_on}",
+      "top @0 @100 {spaced_hits(count, first: 1.01s)}",
+      "bottom @3600 @3700 {spaced_hits(count, first: 3601.01s)}",
     ])
     stop_waiting(desk)
 

@@ -39,41 +39,15 @@ test "time that isn't judged yet is neither live nor silent" {
   expect hit_rate(desk, 0) is none and chance(desk) is none
 }
 
-// Each required counter fires at random, 10 times a second, for 3,000 s.
-fn noisy_desk(required: List<Name>, window: setups.Window) -> Desk {
-  var desk = new_desk(required, window), rng = random.new(7)
-  span = Span { from: 0, to: 3000 * second }
-  for counter in 0..required.size {
-    hits = List.filled_by(30_000, _ => Instant(rng.below(span.to)))
-    _ = desk.receive(Report { counter, span, hits })
-  }
-
-  desk.judge(span.to)
-  desk
-}
-
-test "pure noise gives as many coincidences as chance explains" {
-  desk = if each(true, false) {
-    noisy_desk(["a", "b"], 1_000_000)
-  } else {
-    noisy_desk(["a", "b", "c"], 4_000_000)
-  }
-
-  expected = chance(desk) else panic("there's live time")
-  expect expected.matches > 100.0 and not expected.is_overestimate
-  expect (F64(desk.coincidences().size) - expected.matches).abs() < 3.0 * expected.matches.sqrt()
-}
-
-test "with a crowded window, the figure is marked as too high" {
-  desk = noisy_desk(["a", "b"], 50_000_000)
-  expected = chance(desk) else panic("there's live time")
-  expect expected.is_overestimate and expected.matches > F64(desk.coincidences().size)
-}
-
 // Each counter fires at random at its own rate, in hits a second, and reports once a minute.
 // It rounds its times down to a multiple of `step`.
-fn desk_after_noise(per_second: [Int], minutes: Int, step: Int = 1) -> Desk {
-  var desk = new_desk(List.filled_by(per_second.size, number => Name("c{number}")))
+fn desk_after_noise(
+  per_second: [Int],
+  minutes: Int,
+  step: Int = 1,
+  window: setups.Window = 1_000_000,
+) -> Desk {
+  var desk = new_desk(List.filled_by(per_second.size, number => Name("c{number}")), window)
   var rng = random.new(7)
   for index in 0..minutes {
     span = Span { from: index * minute, to: (index + 1) * minute }
@@ -87,6 +61,24 @@ fn desk_after_noise(per_second: [Int], minutes: Int, step: Int = 1) -> Desk {
   }
 
   desk
+}
+
+test "pure noise gives as many coincidences as chance explains" {
+  desk = if each(true, false) {
+    desk_after_noise([10, 10], 50)
+  } else {
+    desk_after_noise([10, 10, 10], 50, window: 4_000_000)
+  }
+
+  expected = chance(desk) else panic("there's live time")
+  expect expected.matches > 100.0 and not expected.is_overestimate
+  expect (F64(desk.coincidences().size) - expected.matches).abs() < 3.0 * expected.matches.sqrt()
+}
+
+test "with a crowded window, the figure is marked as too high" {
+  desk = desk_after_noise([10, 10], 50, window: 50_000_000)
+  expected = chance(desk) else panic("there's live time")
+  expect expected.is_overestimate and expected.matches > F64(desk.coincidences().size)
 }
 
 test "hours of noise give what chance explains, right up to where the figure is marked" {

@@ -6,8 +6,8 @@ import ./histories
 import ./instants { Instant }
 import ./merging { Report }
 import ./scenes {
-  late_cable, load, load_run, new_year, nine, output_of, start_desk, stop_waiting, talk,
-  with_machine,
+  hits_at, late_cable, load, load_run, new_year, nine, output_of, spaced_hits, start_desk,
+  stop_waiting, talk, with_machine,
 }
 import ./setups { Setup }
 import ./spans { Span }
@@ -147,12 +147,6 @@ test "a missing run or folder of photographs is an error" {
   })
 }
 
-// Returns the times of evenly spaced hits, for a line to load.
-fn every_so_often(count: Int, first_ms: Int, apart_ms: Int) -> Text {
-  times = List.filled_by(count, n => first_ms + n * apart_ms)
-  times.map(ms => "@{ms / 1000}.{(ms % 1000).zero_pad(3)}").join(" ")
-}
-
 // Returns the rest of the first line that starts with `label`.
 fn row(printed: Str, label: Str) -> Text? {
   line = try printed.lines().first_where(each => each.starts_with("{label} "))
@@ -170,8 +164,8 @@ fn unmarked_chance(printed: Str) -> F64? { (try row(printed, "Expected by chance
 test "times in whole milliseconds are shown, and chance allows for them" {
   with_machine(() => {
     load_run(new_year, [
-      "top @0 @100 {every_so_often(1000, 1, 100)}",
-      "bottom @0 @100 {every_so_often(1000, 51, 100)}",
+      "top @0 @100 {spaced_hits(1000, first: 1ms, apart: 100ms)}",
+      "bottom @0 @100 {spaced_hits(1000, first: 51ms, apart: 100ms)}",
     ])
     printed = output_of("report run")
     expect unmarked_chance(printed) is some(matches) and 28.0 <= matches <= 31.0
@@ -186,8 +180,8 @@ test "times in whole milliseconds are shown, and chance allows for them" {
 test "chance allows for a time step that's longer than the window" {
   with_machine(() => {
     load_run(new_year, [
-      "top @0 @1000 {every_so_often(1000, 10, 1000)}",
-      "bottom @0 @1000 {every_so_often(1000, 510, 1000)}",
+      "top @0 @1000 {spaced_hits(1000, first: 10ms)}",
+      "bottom @0 @1000 {spaced_hits(1000, first: 510ms)}",
     ])
     printed = output_of("report run")
     expect unmarked_chance(printed) is some(matches) and 9.5 <= matches <= 10.5
@@ -198,8 +192,8 @@ test "chance allows for a time step that's longer than the window" {
 test "one hit with a fine time is enough to leave out the time step" {
   with_machine(() => {
     load_run(new_year, [
-      "top @0 @100 @0.001001 {every_so_often(999, 101, 100)}",
-      "bottom @0 @100 {every_so_often(1000, 51, 100)}",
+      "top @0 @100 @0.001001 {spaced_hits(999, first: 101ms, apart: 100ms)}",
+      "bottom @0 @100 {spaced_hits(1000, first: 51ms, apart: 100ms)}",
     ])
     printed = output_of("report run")
     expect row(printed, "Time step") is none and row(printed, "Expected by chance") == "19.6"
@@ -210,8 +204,8 @@ test "the time step takes 20 hits on each required counter, and ignores optional
   count = each(19, 20)
   with_machine(() => {
     lines: List<Text> = [
-      "top @0 @100 {every_so_often(1000, 1, 100)}",
-      "bottom @0 @100 {every_so_often(count, 51, 100)}",
+      "top @0 @100 {spaced_hits(1000, first: 1ms, apart: 100ms)}",
+      "bottom @0 @100 {spaced_hits(count, first: 51ms, apart: 100ms)}",
       "side @0 @100 @7.123456",
     ]
     load_run(new_year, lines, "top bottom --optional side")
@@ -659,16 +653,16 @@ test "a stretch has to be a whole number of seconds, and at least one" {
 // Both counters fire `early` times a second for nine minutes, and `late` times a second for one.
 // bottom is always 6.25 ms after top, so there are no coincidences.
 fn ten_minutes_at(early: Int, late: Int) -> List<Text> {
-  [("top", 1), ("bottom", 6251)].map(((name, offset)) => {
-    var line = "{name} @0 @600"
+  [("top", 1us), ("bottom", 6251us)].map(((name, offset)) => {
+    var times = List<Duration>()
     for whole in 0..600 {
       rate = if whole < 540 { early } else { late }
       for n in 0..rate {
-        line.add(" @{whole}.{((n * 1_000_000 + rate / 2) / rate + offset).zero_pad(6)}")
+        times.push(whole * 1s + (n * 1_000_000 + rate / 2) / rate * 1us + offset)
       }
     }
 
-    line
+    "{name} @0 @600 {hits_at(times)}"
   })
 }
 

@@ -85,17 +85,24 @@ pub fn run_send(origin: Int, arguments: Str, input: Str) -> CommandResult {
   run_command("send run {arguments}", input: with_times(origin, input))
 }
 
-// Returns the times of a hit in each second from 1 to `count`, with these decimal places.
-pub fn each_second(count: Int, places: Str) -> Text {
-  List.filled_by(count, n => "@{n + 1}.{places}").join(" ")
+// Returns the times of evenly spaced hits, for a line to load.
+pub fn spaced_hits(count: Int, first: Duration, apart: Duration = 1s) -> Text {
+  hits_at(List.filled_by(count, n => first + n * apart))
+}
+
+pub fn hits_at(times: [Duration]) -> Text {
+  times.map(at => "@{at.seconds()}.{(at.micros() % 1_000_000).zero_pad(6)}").join(" ")
 }
 
 // Twelve rays, which bottom stamps 4.2 ms after top does.
 pub fn late_cable() -> List<Text> {
-  ["top @0 @20 {each_second(12, "0001")}", "bottom @0 @20 {each_second(12, "0043")}"]
+  [
+    "top @0 @20 {spaced_hits(12, first: 1.0001s)}",
+    "bottom @0 @20 {spaced_hits(12, first: 1.0043s)}",
+  ]
 }
 
 // Thirty rays in hundredths of a second, which bottom stamps 20 ms after top does.
 pub fn coarse_times() -> List<Text> {
-  ["top @0 @100 {each_second(30, "01")}", "bottom @0 @100 {each_second(30, "03")}"]
+  ["top @0 @100 {spaced_hits(30, first: 1.01s)}", "bottom @0 @100 {spaced_hits(30, first: 1.03s)}"]
 }

@@ -1,7 +1,7 @@
 import random
 import server/scenarios { CommandResult, read_file_bytes, run_command }
 import ./scenes {
-  coarse_times, each_second, late_cable, load_run, new_year, output_of, with_machine,
+  coarse_times, late_cable, load_run, new_year, output_of, spaced_hits, with_machine,
 }
 
 with scenarios
@@ -52,7 +52,7 @@ test "a suggestion can be pasted, even for a name that looks like an option" {
   with_machine(() => {
     load_run(
       new_year,
-      late_cable() + ["-x @0 @20 {each_second(12, "00009")}"],
+      late_cable() + ["-x @0 @20 {spaced_hits(12, first: 1.00009s)}"],
       "top bottom --optional=-x",
     )
     window = "--window 1001ns"
@@ -69,12 +69,12 @@ test "a suggestion is exact" (given: Correction, width: u32) {
 }
 
 test "each other counter has a column, and a hit that's too near the start takes no part" {
-  early = List.filled_by(9, n => "@{n}.9975").join(" ")
+  early = spaced_hits(9, first: 0.9975s)
   with_machine(() => {
     lines: List<Text> = [
-      "top @0 @20 @0.01 {each_second(9, "0")}",
+      "top @0 @20 @0.01 {spaced_hits(9, first: 1s)}",
       "bottom @0 @20 @0.0075 {early}",
-      "side @0 @20 {each_second(9, "0065")} {each_second(9, "0071")}",
+      "side @0 @20 {spaced_hits(9, first: 1.0065s)} {spaced_hits(9, first: 1.0071s)}",
     ]
     load_run(new_year, lines, "top bottom --optional side")
     printed = output_of("timing run")
@@ -131,9 +131,9 @@ test "looking changes nothing, and gives the same whether or not the desk is run
 }
 
 test "a wide window leads step by step to the correction, and never says that all is well" {
-  top = List.filled_by(300, n => "@{10 + n}.500001").join(" ")
+  (top, bottom) = (spaced_hits(300, first: 10.500001s), spaced_hits(300, first: 10.543001s))
   with_machine(() => {
-    load_run(new_year, ["top @0 @320 {top}", "bottom @0 @320 {top.replace(".500", ".543")}"])
+    load_run(new_year, ["top @0 @320 {top}", "bottom @0 @320 {bottom}"])
     for (options, peak, next) in [
       ("--window 100ms", "0", "Look closer with --ahead bottom=0s --window 10ms"),
       (
@@ -158,7 +158,7 @@ test "a wide window leads step by step to the correction, and never says that al
 
 test "a closer look is exact, unless that would be off the time step at its window" {
   with_machine(() => {
-    (top, late) = (each_second(30, "001"), each_second(30, "151"))
+    (top, late) = (spaced_hits(30, first: 1.001s), spaced_hits(30, first: 1.151s))
     lines: List<Text> = ["top @0 @40 {top}", "bottom @0 @40 {late}", "side @0 @40 {late}"]
     load_run(new_year, lines, "top bottom --optional side")
     expect lines_under(output_of("timing run --window 123456789ns"))
@@ -167,22 +167,15 @@ test "a closer look is exact, unless that would be off the time step at its wind
   })
 }
 
-// Returns the times of thirty rays, half a minute apart, for a counter that's this many µs late.
-fn rays_late_by(micros: Int) -> Text {
-  times = List.filled_by(30, n => 30_000_000 * (n + 1) + micros)
-  times.map(at => "@{at / 1_000_000}.{(at % 1_000_000).zero_pad(6)}").join(" ")
-}
-
 test "pasting the advice, from any wide window, ends in a report that has every ray" (seed: u64) {
   var rng = random.new(seed)
   step = 10.pow(rng.below(4))
   window = rng.between(1001, each(20_000, 500_000))
   late = rng.between(-19 * window, 19 * window) / step * step
+  top = spaced_hits(30, first: 30s + step * 1us, apart: 30s)
+  bottom = spaced_hits(30, first: 30s + (step + late) * 1us, apart: 30s)
   with_machine(() => {
-    load_run(new_year, [
-      "top @0 @1000 {rays_late_by(step)}",
-      "bottom @0 @1000 {rays_late_by(step + late)}",
-    ])
+    load_run(new_year, ["top @0 @1000 {top}", "bottom @0 @1000 {bottom}"])
     var options = "--window {window}us"
     var line = copy lines_under(output_of("timing run {options}"))[0]
     for _ in 0..3 {
