@@ -1,61 +1,23 @@
-import file_details
 import random
-import system { FileTime }
-import server/scenarios { CommandResult, main_host, run_command, wait, write_file }
+import server/scenarios { CommandResult, run_command, wait }
 import ./histories
 import ./instants { Instant }
 import ./merging { Report }
+import ./printouts { count_in, row }
 import ./scenes {
-  hits_at, late_cable, load, load_run, new_year, nine, output_of, spaced_hits, start_desk,
-  stop_waiting, talk, with_machine,
+  add_link, add_photo, hits_at, late_cable, load, load_run, new_year, nine, output_of,
+  record_a_minute, spaced_hits, start_desk, stop_waiting, with_machine,
 }
 import ./setups { Setup }
 import ./spans { Span }
 
 with scenarios
 
-fn add_file(path: Str, modified: Moment) {
-  write_file(path, "a picture")
-  time = FileTime.of(modified)
-  expect main_host().run_function(() => {
-    file_details.set_times(system.any_path(path), time, time) catch _ { return false }
-    true
-  })
-}
-
-fn add_link(path: Str, target: Str) {
-  expect main_host().run_function(() => {
-    file_details.make_symlink(system.any_path(target), system.any_path(path)) catch _ {
-      return false
-    }
-
-    true
-  })
-}
-
-fn add_photo(name: Str, seconds_after_nine: Int) {
-  add_file("photos/{name}", Moment.from_seconds(nine + seconds_after_nine))
-}
-
-// About a minute in which bottom is silent for 10 s, and its report of that time comes too late.
-fn record_a_minute() {
-  _ = start_desk("top bottom --optional side --delay 2s")
-  _ = talk(nine, """
-    top @-60 @2 @-56.5 @-45 @-35 @-20 @-10
-    bottom @-60 @-40 @-56.5004
-    side @-60 @2 @-20.00002
-    bottom @-30 @2 @-20.00001 @-15
-
-    """)
-  wait(2s + 500ms)
-  expect talk(nine, "bottom @-40 @-30 @-35\n") == ["late"]
-}
-
 test "a whole report" {
   with_machine(() => {
     record_a_minute()
-    for (name, at) in [("a.jpg", -55), ("b.JPG", -19), ("c.png", -2), ("notes.txt", -20)] {
-      add_photo(name, at)
+    for (name, at) in [("a.jpg", -55s), ("b.JPG", -19s), ("c.png", -2s), ("notes.txt", -20s)] {
+      add_photo(nine, name, at)
     }
 
     expect run_command("report run --photos photos") == CommandResult {
@@ -85,33 +47,8 @@ test "a whole report" {
         2  2027-03-01 08:59:40.000000  top+bottom+side   20 µs  b.JPG, 1 s after
 
         """,
-      stderr: not_a_picture("notes.txt"),
+      stderr: "desk: left out photos/notes.txt: it isn't a picture\n",
     }
-  })
-}
-
-test "the list of best photographs keeps to --best and --track-life" {
-  with_machine(() => {
-    record_a_minute()
-    for (name, at) in [("a.jpg", -55), ("b.jpg", -19), ("c.jpg", -16)] { add_photo(name, at) }
-    expect output_of("report run --photos photos --track-life 4s --best 2").contains("""
-
-      Best photographs  Taken         Counters
-      b.jpg             1 s after #2  top+bottom+side
-      c.jpg             4 s after #2  top+bottom+side
-
-
-      """)
-  })
-}
-
-test "a camera's clock can be corrected" {
-  with_machine(() => {
-    record_a_minute()
-    add_photo("a.jpg", -3620)
-    expect output_of("report run --photos photos").contains("No photograph was taken within 2 s")
-    expect output_of("report run --photos photos --camera-ahead=-1h1s")
-      .contains("a.jpg             1 s after #2")
   })
 }
 
@@ -145,17 +82,6 @@ test "a missing run or folder of photographs is an error" {
     expect run_command("report run --photos none")
       == CommandResult { exit_code: 1, stderr: "desk: \"none\": no such file or folder\n" }
   })
-}
-
-// Returns the rest of the first line that starts with `label`.
-fn row(printed: Str, label: Str) -> Text? {
-  line = try printed.lines().first_where(each => each.starts_with("{label} "))
-  line[label.size..].trim()
-}
-
-// Returns the number that a row begins with.
-fn count_in(printed: Str, label: Str) -> Int? {
-  (try (try row(printed, label)).words().first()).trim_suffix(",").to_int()
 }
 
 // Returns none if the figure is marked.
@@ -292,77 +218,6 @@ test "each hit that was taken is in one of Hits, Set aside and Not yet judged" (
   }
 }
 
-test "a link to a picture is a photograph, and a broken one is named" {
-  with_machine(() => {
-    load_run(new_year, ["top @0 @10 @2.0001", "bottom @0 @10 @2.0003"])
-    add_file("photos/b.jpg", Moment.from_seconds(new_year + 9))
-    add_file("camera/1.jpg", Moment.from_seconds(new_year + 3) + 100us)
-    add_link("photos/a.jpg", "../camera/1.jpg")
-    add_link("photos/c.jpg", "../camera/gone.jpg")
-
-    CommandResult { exit_code, stdout, stderr } = run_command("report run --photos photos")
-    expect row(stdout, "a.jpg") == "1 s after #1  top+bottom"
-    expect stdout.ends_with("  a.jpg, 1 s after\n")
-    expect stderr == "desk: left out the link \"photos/c.jpg\": no such file or folder\n"
-      and exit_code == 0
-  })
-}
-
-// What an entry in the folder of photographs is. A link's target is relative to that folder.
-table Entry         | target: Str?         | is_file: Bool {
-  plain             | none                 | true
-  link_inside       | ".original"          | true
-  link_outside      | "../camera/raw data" | true
-  absolute_link     | "/tmp/original"      | true
-  link_to_link      | "../camera/latest"   | true
-  broken_link       | "../camera/gone.jpg" | false
-  link_to_folder    | "../camera"          | false
-  link_to_device    | "/dev/null"          | false
-  link_through_file | ".original/a.jpg"    | false
-  link_to_loop      | "../camera/loop"     | false
-}
-
-table FileName | text: Str | is_photo: Bool {
-  lower        | "a.jpg"   | true
-  upper        | "B.PNG"   | true
-  spaced       | "c d.jpg" | true
-  hidden       | ".e.jpg"  | false
-  notes        | "f.txt"   | false
-}
-
-test "links give the report that copies would, and each one that's left out is named" (
-  entries: Map<FileName, Entry>,
-) {
-  with_machine(() => {
-    load_run(new_year, ["top @0 @10 @2", "bottom @0 @10 @2"])
-    after = Moment.from_seconds(new_year + 2)
-    for folder in ["photos", "copies"] { add_file("{folder}/.original", after + 100ms) }
-    add_file("camera/raw data", after + 200ms)
-    add_file("/tmp/original", after + 300ms)
-    add_file("camera/last.jpg", after + 400ms)
-    add_link("camera/latest", "last.jpg")
-    add_link("camera/loop", "loop")
-
-    var left_out = List<Text>()
-    for name, entry in entries {
-      taken = after + Int(entry) * 100ms
-      if entry.target is some(target) {
-        add_link("photos/{name.text}", target)
-      } else {
-        add_file("photos/{name.text}", taken)
-      }
-
-      if entry.is_file { add_file("copies/{name.text}", taken) }
-      if name is not :hidden and not (entry.is_file and name.is_photo) { left_out.push(name.text) }
-    }
-
-    linked = run_command("report run --photos photos")
-    expect linked.stdout == run_command("report run --photos copies").stdout
-    expect linked.exit_code == 0 and linked.stderr.count("\n") == left_out.size
-    for name in left_out { expect linked.stderr.count(name) == 1 }
-  })
-}
-
 // Returns a counter's Hits, Set aside and Late.
 fn counts_for(printed: Str, label: Str) -> List<Int?> {
   cells = (row(printed, label) else panic("each counter has a row")).words().list()
@@ -398,7 +253,7 @@ test "a counter whose hits are 4 ms late is rescued by a correction, or by a wid
 test "a whole report on corrected times, with a counter ahead or the other one behind" {
   with_machine(() => {
     load_run(new_year, ["top @0 @10 @2 @9.5", "bottom @0 @10 @0.5 @3.0002"])
-    add_file("photos/a.jpg", Moment.from_seconds(new_year + 3) + 500ms)
+    add_photo(new_year, "a.jpg", 3.5s)
     expect output_of("report run --photos photos --ahead bottom=1s") == """
       Began               2027-01-01 00:00:00 UTC
       Judged until        2027-01-01 00:00:09 UTC
@@ -592,7 +447,7 @@ test "silent time is in no stretch's rate, and the last ends with the latest rep
     load(new_year, "bottom @0 @15 @2.0002 @12.0002")
     load(new_year, "side @5 @34")
     wait(7s)
-    add_file("photos/a.jpg", Moment.from_seconds(new_year + 3))
+    add_photo(new_year, "a.jpg", 3s)
     expect row(output_of("report run"), "Coincidences") == "2, or 8.00 a minute"
     expect table_for("10s", "--photos photos") == """
       Stretch from          For  Coincidences  A minute
@@ -618,7 +473,7 @@ test "a table of more than 10,000 rows is refused, and nothing else is printed" 
     load_run(new_year, ["top @0 @10000", "bottom @0 @10000"])
     expect table_for("1s").lines().size == 1 + 10_000
     for name in ["top", "bottom"] { load(new_year, "{name} @10000 @10001") }
-    add_file("photos/a.jpg", Moment.from_seconds(new_year))
+    add_photo(new_year, "a.jpg", 0s)
     add_link("photos/b.jpg", "gone.jpg")
     expect run_command("report run --every 1s --photos photos") == CommandResult {
       exit_code: 2,
@@ -703,99 +558,5 @@ test "a run that's judged again has its minutes on corrected times, and with the
     // This parts the two counters' noisy minutes.
     parted = output_of("report run --ahead top=-1m")
     expect row(parted, "Expected by chance") == "5.72" and row(parted, "Unsteady rates") is none
-  })
-}
-
-test ".heif and .pef are pictures, and whatever else is in the folder is named" {
-  with_machine(() => {
-    load_run(new_year, ["top @0 @100 @10.5", "bottom @0 @100 @10.5"])
-    for (name, ms) in [
-      ("100CANON/a.jpg", 10_550),
-      ("b.heif", 10_600),
-      ("c.PEF", 10_700),
-      ("far.jpg", 65_000),
-      ("notes.txt", 0),
-      (".DS_Store", 0),
-    ] {
-      add_file("photos/{name}", Moment.from_seconds(new_year) + ms * 1ms)
-    }
-
-    CommandResult { exit_code, stdout, stderr } = run_command("report run --photos photos")
-    expect stdout.ends_with("  b.heif, 100 ms after\n") and stdout.contains("""
-      b.heif            100 ms after #1  top+bottom
-      c.PEF             200 ms after #1  top+bottom
-
-
-      """)
-    subfolder = "desk: left out photos/100CANON: subfolders aren't searched\n"
-    expect stderr == subfolder + not_a_picture("notes.txt") and exit_code == 0
-
-    for n in 10..22 { write_file("photos/0{n}.txt", "") }
-    files = List.filled_by(9, n => not_a_picture("0{10 + n}.txt")).join("")
-    expect run_command("report run --photos photos")
-      == CommandResult { stdout, stderr: "{subfolder}{files}desk: left out 4 more\n" }
-  })
-}
-
-fn not_a_picture(name: Str) -> Text { "desk: left out photos/{name}: it isn't a picture\n" }
-
-type Kind = file | folder | pipe | link | broken_link
-
-fn add_entry(path: Str, kind: Kind, taken: Moment) {
-  match kind {
-    :file => add_file(path, taken)
-    :folder => add_file("{path}/inside.jpg", taken)
-    :link => add_link(path, ".original")
-    :broken_link => add_link(path, "gone")
-    :pipe => expect main_host().run_function(() => {
-      file_details.make_pipe(system.any_path(path), 0o600) catch _ { return false }
-      true
-    })
-  }
-}
-
-test "everything in the folder is a photograph, named, counted or hidden" (seed: u64) {
-  var rng = random.new(seed)
-  with_machine(() => {
-    load_run(new_year, ["top @0 @10 @2", "bottom @0 @10 @2"])
-    taken = Moment.from_seconds(new_year + 3)
-    add_file("photos/.original", taken)
-
-    var used = List<Text>(), folders = List<Text>(), others = List<Text>(), links = List<Text>()
-    for n in 0..rng.below(40) {
-      (is_hidden, is_picture) = (rng.chance(0.2), rng.chance(0.5))
-      endings: List<Str> = if is_picture {
-        [".jpg", ".HEIF", ".pef"]
-      } else {
-        ["", ".txt", ".jpg~"]
-      }
-
-      name = "{if is_hidden { "." } else { "" }}{rng.below(100)}-{n}{endings[rng.below(3)]}"
-      kind = Kind.all[rng.below(Kind.all.size)]
-      add_entry("photos/{name}", kind, taken)
-      if is_hidden { continue }
-      match kind {
-        :folder => folders.push(name)
-        :file | :link if is_picture => used.push(name)
-        :broken_link if is_picture => links.push(name)
-        else => others.push(name)
-      }
-    }
-
-    CommandResult { exit_code, stdout, stderr } =
-      run_command("report run --photos photos --best 40")
-    expect exit_code == 0 and stdout.count("after #1") == used.size
-    for name in used { expect row(stdout, name) is not none }
-
-    left_out = folders.sorted() + others.sorted()
-    var expected = left_out.first_items(10).map(name => "desk: left out photos/{name}")
-    expected.append(links.sorted().map(name => "desk: left out the link photos/{name}"))
-    if left_out.size > 10 { expected.push("desk: left out {left_out.size - 10} more") }
-
-    // The log only puts quotes around a name that needs them.
-    expect stderr.replace("\"", "")
-        .lines()
-        .map(line => line.split_text(": ").list()[..2].join(": "))
-      == expected
   })
 }

@@ -2,10 +2,12 @@
 //
 // In their input, @5 is five seconds after an origin, which each call names. The decimal places are
 // added on, so @-5.25 is a quarter of a second after @-5.
+import file_details
 import net
 import streams
+import system { FileTime }
 import server/scenarios {
-  CommandResult, HostProcess, becomes_true, main_host, run_command, start_command, wait,
+  CommandResult, HostProcess, becomes_true, main_host, run_command, start_command, wait, write_file,
 }
 import ./main
 
@@ -85,6 +87,29 @@ pub fn run_send(origin: Int, arguments: Str, input: Str) -> CommandResult {
   run_command("send run {arguments}", input: with_times(origin, input))
 }
 
+pub fn add_file(path: Str, modified: Moment) {
+  write_file(path, "a picture")
+  time = FileTime.of(modified)
+  expect main_host().run_function(() => {
+    file_details.set_times(system.any_path(path), time, time) catch _ { return false }
+    true
+  })
+}
+
+pub fn add_link(path: Str, target: Str) {
+  expect main_host().run_function(() => {
+    file_details.make_symlink(system.any_path(target), system.any_path(path)) catch _ {
+      return false
+    }
+
+    true
+  })
+}
+
+pub fn add_photo(origin: Int, name: Str, after: Duration) {
+  add_file("photos/{name}", Moment.from_seconds(origin) + after)
+}
+
 // Returns the times of evenly spaced hits, for a line to load.
 pub fn spaced_hits(count: Int, first: Duration, apart: Duration = 1s) -> Text {
   hits_at(List.filled_by(count, n => first + n * apart))
@@ -105,4 +130,18 @@ pub fn late_cable() -> List<Text> {
 // Thirty rays in hundredths of a second, which bottom stamps 20 ms after top does.
 pub fn coarse_times() -> List<Text> {
   ["top @0 @100 {spaced_hits(30, first: 1.01s)}", "bottom @0 @100 {spaced_hits(30, first: 1.03s)}"]
+}
+
+// About a minute in which bottom is silent for 10 s, and its report of that time comes too late.
+pub fn record_a_minute() {
+  _ = start_desk("top bottom --optional side --delay 2s")
+  _ = talk(nine, """
+    top @-60 @2 @-56.5 @-45 @-35 @-20 @-10
+    bottom @-60 @-40 @-56.5004
+    side @-60 @2 @-20.00002
+    bottom @-30 @2 @-20.00001 @-15
+
+    """)
+  wait(2s + 500ms)
+  expect talk(nine, "bottom @-40 @-30 @-35\n") == ["late"]
 }
