@@ -1,12 +1,10 @@
-import random
-import server/scenarios { CommandResult, run_command, wait }
-import ./histories
+import server/scenarios { CommandResult, run_command }
 import ./instants { Instant }
 import ./merging { Report }
-import ./printouts { count_in, row }
+import ./printouts { count_in, row, table_for }
 import ./scenes {
-  add_link, add_photo, hits_at, late_cable, load, load_run, new_year, nine, output_of,
-  record_a_minute, spaced_hits, start_desk, stop_waiting, with_machine,
+  add_photo, hits_at, load, load_run, new_year, nine, output_of, record_a_minute, spaced_hits,
+  start_desk, stop_waiting, with_machine,
 }
 import ./setups { Setup }
 import ./spans { Span }
@@ -216,293 +214,6 @@ test "each hit that was taken is in one of Hits, Set aside and Not yet judged" (
 
     expect row(printed, "Not yet judged") == expected
   }
-}
-
-// Returns a counter's Hits, Set aside and Late.
-fn counts_for(printed: Str, label: Str) -> List<Int?> {
-  cells = (row(printed, label) else panic("each counter has a row")).words().list()
-  [0, 2, 3].map(column => cells[column].to_int())
-}
-
-test "a counter whose hits are 4 ms late is rescued by a correction, or by a wider window" {
-  with_machine(() => {
-    load_run(new_year, late_cable())
-    plain = output_of("report run")
-    expect count_in(plain, "Coincidences") == 0
-
-    rescued = output_of("report run --ahead bottom=4ms")
-    expect count_in(rescued, "Coincidences") == 12 and rescued.count("top+bottom  200 µs\n") == 12
-    expect rescued.contains("""
-      Corrected           bottom 4 ms ahead
-      Window              1 ms
-
-      """)
-
-    wider = output_of("report run --window 5ms")
-    expect count_in(wider, "Coincidences") == 12 and wider.count("top+bottom  4.2 ms\n") == 12
-    expect row(wider, "Expected by chance") == "0.0716" and row(wider, "Corrected") is none
-    expect row(wider, "Window") == "5 ms, in place of the run's 1 ms"
-
-    expect row(output_of("report run --ahead bottom=4ms --ahead top=-2ms"), "Corrected")
-      == "top 2 ms behind, bottom 4 ms ahead"
-    expect output_of("report run") == plain
-    expect output_of("report run --window 1ms --ahead top=0s") == plain
-  })
-}
-
-test "a whole report on corrected times, with a counter ahead or the other one behind" {
-  with_machine(() => {
-    load_run(new_year, ["top @0 @10 @2 @9.5", "bottom @0 @10 @0.5 @3.0002"])
-    add_photo(new_year, "a.jpg", 3.5s)
-    expect output_of("report run --photos photos --ahead bottom=1s") == """
-      Began               2027-01-01 00:00:00 UTC
-      Judged until        2027-01-01 00:00:09 UTC
-      Not yet judged      1 hit, waiting for top, bottom
-      Live time           9 s
-      Silent time         0, left out of the rates
-      Corrected           bottom 1 s ahead
-      Window              1 ms
-      Coincidences        1, or 6.67 a minute
-      Expected by chance  0.000222
-
-      Counter  Hits  Per second  Set aside  Late  Silent for  Reported until
-      top         1       0.111          0     0           0  2027-01-01 00:00:10
-      bottom      1       0.111          1     0           0  2027-01-01 00:00:09
-
-      Best photographs  Taken           Counters
-      a.jpg             1.5 s after #1  top+bottom
-
-      #  Coincidence at              Counters    Spread  Nearest photograph
-      1  2027-01-01 00:00:02.000000  top+bottom  200 µs  a.jpg, 1.5 s after
-
-      """
-    expect output_of("report run --photos photos --ahead top=-1s") == """
-      Began               2027-01-01 00:00:00 UTC
-      Judged until        2027-01-01 00:00:10 UTC
-      Not yet judged      1 hit, waiting for top, bottom
-      Live time           9 s
-      Silent time         1 s, left out of the rates
-      Corrected           top 1 s behind
-      Window              1 ms
-      Coincidences        1, or 6.67 a minute
-      Expected by chance  0.000222
-
-      Counter  Hits  Per second  Set aside  Late  Silent for  Reported until
-      top         1       0.111          0     0         1 s  2027-01-01 00:00:11
-      bottom      1       0.111          1     0           0  2027-01-01 00:00:10
-
-      Best photographs  Taken            Counters
-      a.jpg             500 ms after #1  top+bottom
-
-      Silent from          For  Missing
-      2027-01-01 00:00:00  1 s  top
-
-      #  Coincidence at              Counters    Spread  Nearest photograph
-      1  2027-01-01 00:00:03.000000  top+bottom  200 µs  a.jpg, 500 ms after
-
-      """
-  })
-}
-
-test "a counter's silences move with its hits, and its late hits stay unused" {
-  with_machine(() => {
-    desk = load_run(new_year, [
-      "top @0 @10 @0.5 @3.5 @4.5 @9.5",
-      "bottom @0 @5 @0.5 @4.5002",
-      "bottom @6 @10 @6.5",
-    ])
-    stop_waiting(desk)
-
-    for late in [0, 1] {
-      if late == 1 { load(new_year, "bottom @5 @6 @5.5", "late") }
-      printed = output_of("report run --ahead bottom=1s")
-      expect row(printed, "Live time") == "8 s" and count_in(printed, "Coincidences") == 1
-      expect row(printed, "1") == "2027-01-01 00:00:03.500000  top+bottom  200 µs"
-      expect row(printed, "2027-01-01 00:00:04")?.words().list() == ["1", "s", "bottom"]
-      expect printed.count("\n2027-") == 2 and row(printed, "2027-01-01 00:00:09") is not none
-      expect counts_for(printed, "top") == [2, 2, 0]
-      expect counts_for(printed, "bottom") == [2, 1, late]
-    }
-  })
-}
-
-test "a correction that's longer than the run leaves nothing judged, even at the start of 1970" {
-  (start, began, reported) = each(
-    (new_year, "2027-01-01 00:00:00 UTC", "2026-12-31 23:00:20"),
-    (0, "1970-01-01 00:00:00 UTC", "1969-12-31 23:00:20"),
-  )
-  with_machine(() => {
-    load_run(start, late_cable())
-    printed = output_of("report run --ahead bottom=1h")
-    expect row(printed, "Judged until") == began and row(printed, "Live time") == "0"
-    expect row(printed, "Not yet judged") == "12 hits, waiting for top, bottom"
-    expect counts_for(printed, "top") == [0, 0, 0] and counts_for(printed, "bottom") == [0, 12, 0]
-    expect printed.ends_with("{reported}\n")
-  })
-}
-
-test "with no corrections and the run's own window, any run has its plain report" (seed: u64) {
-  var rng = random.new(seed)
-  recording = histories.made_up(edit rng).recording
-  view = views.judged_again(recording, recording.desk.setup.window, [0, 0, 0])
-  expect text(view, none, Zone.new_utc())
-    == text(views.as_judged(recording.desk), none, Zone.new_utc())
-}
-
-// Returns the table that --every adds, and checks that the rest of the report is as it was.
-fn table_for(length: Str, options: Str = "") -> Text {
-  sections = output_of("report run --every {length} {options}").split_text("\n\n").list()
-  expect (sections[..2] + sections[3..]).join("\n\n").trim_end()
-    == output_of("report run {options}").trim_end()
-  sections[2].trim_end()
-}
-
-test "a run is cut into stretches, and a short last one doesn't look like a dip" {
-  with_machine(() => {
-    load_run(new_year, [
-      "top @0 @150 @10 @20 @30 @130 @140",
-      "bottom @0 @150 @10.0002 @20.0002 @30.0002 @130.0002 @140.0002",
-    ])
-    plain = output_of("report run")
-    by_minutes = """
-      Stretch from               For  Coincidences  A minute
-      2027-01-01 00:00:00  1 min 0 s             3      3.00
-      2027-01-01 00:01:00  1 min 0 s             0         0
-      2027-01-01 00:02:00       30 s             2      4.00
-      """
-    expect output_of("report run --every 1m") == plain.replace("\n#  ", "\n{by_minutes}\n\n#  ")
-    for length in ["1h", "150s", "99999999h"] {
-      expect table_for(length) == """
-        Stretch from                For  Coincidences  A minute
-        2027-01-01 00:00:00  2 min 30 s             5      2.00
-        """
-    }
-
-    expect table_for("50s") == """
-      Stretch from          For  Coincidences  A minute
-      2027-01-01 00:00:00  50 s             3      3.60
-      2027-01-01 00:00:50  50 s             0         0
-      2027-01-01 00:01:40  50 s             2      2.40
-      """
-  })
-}
-
-test "a coincidence is in the stretch of its first hit, and a boundary is in the later one" {
-  with_machine(() => {
-    load_run(new_year, ["top @0 @30 @9.9998 @20", "bottom @0 @30 @10.0002 @20.0002"])
-    expect table_for("10s") == """
-      Stretch from          For  Coincidences  A minute
-      2027-01-01 00:00:00  10 s             1      6.00
-      2027-01-01 00:00:10  10 s             0         0
-      2027-01-01 00:00:20  10 s             1      6.00
-      """
-  })
-}
-
-test "the stretches are those of the run as it's judged again" {
-  with_machine(() => {
-    load_run(new_year, ["top @0 @21 @9.5 @15", "bottom @0 @21 @10.5002 @16.0002"])
-    expect table_for("10s") == """
-      Stretch from          For  Coincidences  A minute
-      2027-01-01 00:00:00  10 s             0         0
-      2027-01-01 00:00:10  10 s             0         0
-      2027-01-01 00:00:20   1 s             0         0
-      """
-    expect table_for("10s", "--ahead bottom=1s") == """
-      Stretch from          For  Coincidences  A minute
-      2027-01-01 00:00:00  10 s             1      6.00
-      2027-01-01 00:00:10  10 s             1      6.00
-      """
-    expect table_for("10s", "--window 2s") == """
-      Stretch from          For  Coincidences  A minute
-      2027-01-01 00:00:00  10 s             1      6.00
-      2027-01-01 00:00:10  10 s             1      6.00
-      2027-01-01 00:00:20   1 s             0         0
-      """
-    expect output_of("report run --every 10s --ahead bottom=1h")
-      == output_of("report run --ahead bottom=1h")
-  })
-}
-
-test "the stretches only cover judged time, and there's no table without any" {
-  with_machine(() => {
-    load_run(new_year, [])
-    plain = output_of("report run")
-    expect output_of("report run --every 10s") == plain
-    load(new_year, "top @0 @60 @22 @45")
-    load(new_year, "bottom @0 @25 @22.0002")
-    expect table_for("10s") == """
-      Stretch from          For  Coincidences  A minute
-      2027-01-01 00:00:00  10 s             0         0
-      2027-01-01 00:00:10  10 s             0         0
-      2027-01-01 00:00:20   5 s             1      12.0
-      """
-  })
-}
-
-test "silent time is in no stretch's rate, and the last ends with the latest report" {
-  with_machine(() => {
-    _ = start_desk("top bottom --optional side --delay 5s", new_year)
-    load(new_year, "top @0 @30 @2 @12 @17 @25")
-    load(new_year, "bottom @0 @15 @2.0002 @12.0002")
-    load(new_year, "side @5 @34")
-    wait(7s)
-    add_photo(new_year, "a.jpg", 3s)
-    expect row(output_of("report run"), "Coincidences") == "2, or 8.00 a minute"
-    expect table_for("10s", "--photos photos") == """
-      Stretch from          For  Coincidences  A minute
-      2027-01-01 00:00:00  10 s             1      6.00
-      2027-01-01 00:00:10  10 s             1      12.0
-      2027-01-01 00:00:20  10 s             0         -
-      2027-01-01 00:00:30   4 s             0         -
-      """
-  })
-}
-
-test "there's no table if the desk has given up on counters that never reported" {
-  with_machine(() => {
-    _ = start_desk("top bottom --delay 1s", new_year)
-    wait(3s)
-    expect output_of("report run").contains("Silent from")
-      and output_of("report run --every 1s") == output_of("report run")
-  })
-}
-
-test "a table of more than 10,000 rows is refused, and nothing else is printed" {
-  with_machine(() => {
-    load_run(new_year, ["top @0 @10000", "bottom @0 @10000"])
-    expect table_for("1s").lines().size == 1 + 10_000
-    for name in ["top", "bottom"] { load(new_year, "{name} @10000 @10001") }
-    add_photo(new_year, "a.jpg", 0s)
-    add_link("photos/b.jpg", "gone.jpg")
-    expect run_command("report run --every 1s --photos photos") == CommandResult {
-      exit_code: 2,
-      stderr: "desk: the table would have more than 10,000 rows. Give --every a longer time\n",
-    }
-
-    expect table_for("2s").lines().size == 1 + 5001
-  })
-}
-
-test "a stretch has to be a whole number of seconds, and at least one" {
-  not_whole = "--every: has to be a whole number of seconds, and at least 1s"
-  malformed = "--every has to be a length of time, such as 250ms, 30s or 1h30m"
-  with_machine(() => {
-    load_run(new_year, late_cable())
-    for (length, reason) in [
-      ("0s", not_whole),
-      ("500ms", not_whole),
-      ("2500ms", not_whole),
-      ("-1m", malformed),
-      ("10", malformed),
-      ("1.0000000001s", malformed),
-    ] {
-      expect run_command("report run --every {length}")
-        == CommandResult { exit_code: 2, stderr: "desk: {reason} (see --help)\n" }
-    }
-
-    expect table_for("2000ms") == table_for("2s")
-  })
 }
 
 // Both counters fire `early` times a second for nine minutes, and `late` times a second for one.
