@@ -1,5 +1,9 @@
-import server/scenarios { CommandResult, kill, main_host, power_loss, run_command, wait }
-import ./scenes { nine, start_desk, talk, with_machine }
+import system
+import unix
+import server/scenarios {
+  CommandResult, becomes_true, kill, main_host, power_loss, run_command, start_command, wait,
+}
+import ./scenes { load_run, new_year, nine, one_ray, output_of, start_desk, talk, with_machine }
 
 with scenarios
 
@@ -66,6 +70,49 @@ test "a run has one daemon, and keeps its setup" {
       stderr: "desk: that run has another setup. Use a new folder, or: "
         + "top bottom --optional side --window 1ms --since 2027-03-01T08:59:00.000Z\n",
     }
+  })
+}
+
+fn exists(path: Str) -> Bool {
+  main_host().run_function(() => io.exists(system.any_path(path)) catch e { panic("{e}") })
+}
+
+test "a run is served again without --since, and any of three signals stops it cleanly" {
+  with_machine(() => {
+    first = load_run(new_year, one_ray())
+    printed = output_of("report run")
+    first.signal(:term)
+    expect first.wait_for_exit(1s) == 0 and not exists("run/socket")
+
+    for signal in [unix.SignalKind.int, :hup] {
+      desk = start_command("serve run top bottom --delay 5m")
+      expect becomes_true(5s, () => exists("run/socket"))
+      desk.signal(signal)
+      expect desk.wait_for_exit(1s) == 0 and not exists("run/socket")
+      expect output_of("report run") == printed
+    }
+  })
+}
+
+test "a run keeps its start, and can't begin before 1970" {
+  with_machine(() => {
+    desk = load_run(new_year, one_ray())
+    printed = output_of("report run")
+    desk.signal(:term)
+    expect desk.wait_for_exit(1s) == 0
+    expect run_command("serve run top bottom --since 2027-01-01T00:00:01Z") == CommandResult {
+      exit_code: 1,
+      stderr: "desk: that run has another setup. Use a new folder, or: "
+        + "top bottom --window 1ms --since 2027-01-01T00:00:00.000Z\n",
+    }
+
+    expect output_of("report run") == printed
+    expect run_command("serve new top bottom --since 1969-12-31T23:59:59Z") == CommandResult {
+      exit_code: 2,
+      stderr: "desk: a run has to begin between 1970 and 2255 (see --help)\n",
+    }
+
+    expect exists("run") and not exists("new")
   })
 }
 

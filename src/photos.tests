@@ -5,7 +5,8 @@ import server/scenarios { CommandResult, main_host, run_command, write_file }
 import ./instants { Instant }
 import ./printouts { row }
 import ./scenes {
-  add_file, add_link, add_photo, load_run, new_year, nine, output_of, record_a_minute, with_machine,
+  add_file, add_link, add_photo, load_run, new_year, nine, one_ray, output_of, record_a_minute,
+  with_machine,
 }
 
 with scenarios
@@ -94,6 +95,24 @@ expect is_photo("IMG_1.JPG") and is_photo("a.b.png")
 expect not is_photo("notes.txt") and not is_photo("jpg") and not is_photo("._IMG_1.JPG")
 
 fn not_a_picture(name: Str) -> Text { "desk: left out photos/{name}: it isn't a picture\n" }
+
+test "a folder with only a hidden file has no photographs" {
+  with_machine(() => {
+    load_run(new_year, one_ray())
+    write_file("photos/.DS_Store", "")
+    printed = output_of("report run --photos photos")
+    expect printed
+      == output_of("report run").replace("\n#  ", "\nThat folder has no photographs.\n\n#  ")
+    expect printed.ends_with("""
+
+      That folder has no photographs.
+
+      #  Coincidence at              Counters    Spread
+      1  2027-01-01 00:00:02.000000  top+bottom  200 µs
+
+      """)
+  })
+}
 
 test ".heif and .pef are pictures, and whatever else is in the folder is named" {
   with_machine(() => {

@@ -12,6 +12,12 @@ pub fn count_in(printed: Str, label: Str) -> Int? {
   (try (try row(printed, label)).words().first()).trim_suffix(",").to_int()
 }
 
+// Returns a counter's Hits, Set aside and Late.
+pub fn counts_for(printed: Str, label: Str) -> List<Int?> {
+  cells = (row(printed, label) else panic("each counter has a row")).words().list()
+  [0, 2, 3].map(column => cells[column].to_int())
+}
+
 // Returns the table that --every adds, and checks that the rest of the report is as it was.
 pub fn table_for(length: Str, options: Str = "") -> Text {
   sections = output_of("report run --every {length} {options}").split_text("\n\n").list()

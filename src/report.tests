@@ -1,10 +1,10 @@
 import server/scenarios { CommandResult, run_command }
 import ./instants { Instant }
 import ./merging { Report }
-import ./printouts { count_in, row, table_for }
+import ./printouts { count_in, counts_for, row, table_for }
 import ./scenes {
-  add_photo, hits_at, load, load_run, new_year, nine, output_of, record_a_minute, spaced_hits,
-  start_desk, stop_waiting, with_machine,
+  add_photo, hits_at, load, load_run, new_year, nine, one_ray, output_of, record_a_minute,
+  spaced_hits, start_desk, stop_waiting, with_machine,
 }
 import ./setups { Setup }
 import ./spans { Span }
@@ -47,6 +47,79 @@ test "a whole report" {
         """,
       stderr: "desk: left out photos/notes.txt: it isn't a picture\n",
     }
+  })
+}
+
+test "the summary has its rows in order, when it has every one" {
+  (top, bottom) = (
+    "{spaced_hits(60, first: 1ms)} {spaced_hits(600, first: 60.001s, apart: 100ms)}",
+    "{spaced_hits(60, first: 51ms)} {spaced_hits(600, first: 60.051s, apart: 100ms)}",
+  )
+  with_machine(() => {
+    load_run(new_year, ["top @0 @121 {top} @120.5", "bottom @0 @120 {bottom}"])
+    expect output_of("report run --window 2ms --ahead bottom=10ms").starts_with("""
+      Began               2027-01-01 00:00:00 UTC
+      Judged until        2027-01-01 00:01:59 UTC
+      Not yet judged      1 hit, waiting for bottom
+      Live time           1 min 59 s
+      Silent time         0, left out of the rates
+      Corrected           bottom 10 ms ahead
+      Window              2 ms, in place of the run's 1 ms
+      Time step           1 ms
+      Coincidences        0, or 0 a minute
+      Expected by chance  29.2
+      Unsteady rates      chance is added up minute by minute
+
+
+      """)
+  })
+}
+
+test "every time is in the machine's zone" {
+  with_machine(() => {
+    load_run(new_year, one_ray())
+    expect output_of("TZ=IST-5:30 report run --every 10s") == """
+      Began               2027-01-01 05:30:00 IST
+      Judged until        2027-01-01 05:30:10 IST
+      Live time           10 s
+      Silent time         0, left out of the rates
+      Window              1 ms
+      Coincidences        1, or 6.00 a minute
+      Expected by chance  0.000200
+
+      Counter  Hits  Per second  Set aside  Late  Silent for  Reported until
+      top         1       0.100          0     0           0  2027-01-01 05:30:10
+      bottom      1       0.100          0     0           0  2027-01-01 05:30:10
+
+      Stretch from          For  Coincidences  A minute
+      2027-01-01 05:30:00  10 s             1      6.00
+
+      #  Coincidence at              Counters    Spread
+      1  2027-01-01 05:30:02.000000  top+bottom  200 µs
+
+      """
+  })
+}
+
+test "two counters' silences that overlap are one, which names both" {
+  with_machine(() => {
+    desk = load_run(new_year, ["top @0 @20", "top @30 @60", "bottom @0 @25 @22", "bottom @40 @60"])
+    stop_waiting(desk)
+    printed = output_of("report run")
+    expect row(printed, "Live time") == "40 s" and counts_for(printed, "bottom") == [0, 1, 0]
+
+    // The second silence is the time since the recordings ended.
+    silences = (printed.cut_text("\nSilent from").1 else "").lines()[1..]
+    expect silences.size == 2
+    expect silences[0].words().list().join(" ") == "2027-01-01 00:00:20 20 s top, bottom"
+  })
+}
+
+test "a figure that's too small to show doesn't look like zero" {
+  with_machine(() => {
+    lines: List<Text> = ["top @0 @1000 @100", "middle @0 @1000 @200", "bottom @0 @1000 @300"]
+    load_run(new_year, lines, "top middle bottom")
+    expect row(output_of("report run"), "Expected by chance") == "under 0.000000001"
   })
 }
 

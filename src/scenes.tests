@@ -145,3 +145,6 @@ pub fn record_a_minute() {
   wait(2s + 500ms)
   expect talk(nine, "bottom @-40 @-30 @-35\n") == ["late"]
 }
+
+// Ten seconds with one ray, two seconds in.
+pub fn one_ray() -> List<Text> { ["top @0 @10 @2", "bottom @0 @10 @2.0002"] }

@@ -2,7 +2,8 @@ import net
 import server/scenarios { CommandResult, main_host, run_command, start_command, wait }
 import ./instants
 import ./journal
-import ./scenes { new_year, nine, run_send, start_desk, with_machine, with_times }
+import ./printouts { counts_for, row }
+import ./scenes { new_year, nine, output_of, run_send, start_desk, with_machine, with_times }
 
 with scenarios
 
@@ -184,6 +185,21 @@ test "a larger --max-gap leaves nothing to log" {
   with_machine(() => {
     _ = start_desk("top bottom --delay 5m", new_year)
     expect run_send(new_year, "top --max-gap 30s", slow_hits) == CommandResult {}
+  })
+}
+
+test "a gap that's 1 ns too long after a hit is logged, and yet stays live" {
+  with_machine(() => {
+    _ = start_desk("top bottom --delay 5m", new_year)
+    for name in ["top", "bottom"] {
+      expect run_send(new_year, name, "@0\n@10.000000001\n")
+        == CommandResult { exit_code: 1, stderr: gap_logged(name, 2, "10 s") }
+    }
+
+    printed = output_of("report run")
+    expect row(printed, "Live time") == "10 s"
+    expect row(printed, "Silent time") == "0, left out of the rates"
+    for name in ["top", "bottom"] { expect counts_for(printed, name) == [2, 0, 0] }
   })
 }
 

@@ -3,7 +3,7 @@ import zone { Zone }
 import server/scenarios
 import ./histories
 import ./model
-import ./printouts { count_in, row }
+import ./printouts { count_in, counts_for, row }
 import ./report
 import ./scenes {
   add_photo, late_cable, load, load_run, new_year, output_of, stop_waiting, with_machine,
@@ -46,12 +46,6 @@ test "a run that's judged again is what the model makes of the corrected times" 
     expect account.late == run.counters[number].late_hits
     expect account.is_awaited == not history.heard.has((run.judged_until, number))
   }
-}
-
-// Returns a counter's Hits, Set aside and Late.
-fn counts_for(printed: Str, label: Str) -> List<Int?> {
-  cells = (row(printed, label) else panic("each counter has a row")).words().list()
-  [0, 2, 3].map(column => cells[column].to_int())
 }
 
 test "a counter whose hits are 4 ms late is rescued by a correction, or by a wider window" {
