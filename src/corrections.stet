@@ -2,9 +2,9 @@
 import time { NanoDuration }
 import ./instants { Step, second }
 import ./merging { Desk }
-import ./rates
 import ./recording { Recording }
-import ./setups { Name, Setup, Window }
+import ./setups { Name, Setup }
+import ./time_steps
 import ./wording
 
 const day = 24 * 3600 * second
@@ -65,28 +65,13 @@ pub fn for_counters(given: [Named], setup: Setup) -> List<Correction> {
 // chance, and so could make noise look like rays. `corrected` has judged the run again.
 pub fn check_step(recording: Recording, corrected: Desk, ahead: [Correction]) {
   require corrected.setup.required.size <= ahead.size
-  claim if succeeds and rates.time_step_for(recording.desk, corrected.setup.window) is some(shown) {
+  claim if succeeds
+      and time_steps.shown_with_window(recording.desk, corrected.setup.window) is some(shown) {
     every number in 0..corrected.setup.required.size { ahead[number] % shown == 0 }
   }
 
-  step = step_for(recording, corrected, corrected.setup.window) else return
+  step = time_steps.for_corrections(recording, corrected, corrected.setup.window) else return
   for number, name in corrected.setup.required {
     if ahead[number] % step != 0 { fail Refusal.off_step(name, step) }
   }
-}
-
-// Returns the step that the required counters' corrections have to keep to, with that window.
-pub fn step_for(recording: Recording, corrected: Desk, window: Window) -> Step? {
-  rates.time_step_for(recording.desk, window) else unseen_step(recording, corrected, window)
-}
-
-// Counters whose clocks are far apart may have too few hits in live time to show their step, until
-// they're corrected. This returns that step, from all of their own times.
-fn unseen_step(recording: Recording, corrected: Desk, window: Window) -> Step? {
-  var step: Step = second
-  for hits in recording.hits[..corrected.setup.required.size] {
-    for at in hits { step = instants.refine(step, at) }
-  }
-
-  if rates.step_matters(corrected, step, window) { step } else { none }
 }

@@ -13,12 +13,12 @@ import ./instants
 import ./journal { Journal }
 import ./photos
 import ./printer
-import ./rates
 import ./recording { Recording }
 import ./report { Gallery }
 import ./sender
 import ./setups { Name, Setup }
 import ./stretches { Stretch }
+import ./time_steps
 import ./timing_report
 import ./views { View }
 
@@ -160,7 +160,7 @@ fn read_from<T>(folder: Path, read: fn() -> T fails error.Error) -> T {
 fn judge_again(folder: Path, judging: Judging) -> (Recording, View) {
   // Neither command is given a view with a correction that's off the time step.
   claim if succeeds
-      and rates.time_step_for(result.0.desk, result.1.desk.setup.window) is some(step) {
+      and time_steps.shown_with_window(result.0.desk, result.1.desk.setup.window) is some(step) {
     every number in 0..result.0.desk.setup.required.size {
       result.1.accounts[number].ahead % step == 0
     }

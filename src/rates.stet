@@ -3,16 +3,11 @@ import ./instants { Step, all_time, minute, second }
 import ./merging { Desk, is_in_minute, is_live }
 import ./setups { Window }
 import ./spans { Span, Spans }
+import ./time_steps
 
 // Above this many hits in an average window, so many hits compete for partners that there's only an
 // upper limit on chance matches.
 const crowded_hits_per_window = 0.05
-
-// With fewer hits than this on a required counter, round times aren't taken as a sign of a step.
-const fewest_hits_for_step = 20
-
-// A step that goes into the window more often than this is too fine to matter.
-const most_steps_in_window = 100
 
 // Returns the judged time when every required counter was heard.
 pub fn live_time(desk: Desk) -> Spans {
@@ -94,36 +89,6 @@ pub fn Tally.per_second(self) -> F64? {
 // Returns a counter's hits per second, over the live time when it was heard, if there was any.
 pub fn hit_rate(desk: Desk, number: Size) -> F64? { hit_tally(desk, number).per_second() }
 
-// Returns the step in the required counters' times, if chance has to allow for it.
-pub fn time_step(desk: Desk) -> Step? {
-  claim result == time_step_for(desk, desk.setup.window)
-
-  time_step_for(desk, desk.setup.window)
-}
-
-// Does the same as if the run had this window.
-pub fn time_step_for(desk: Desk, window: Window) -> Step? {
-  claim if result is some(step) {
-    merging.is_largest_step(step, desk.live_hits(), desk.setup.required.size)
-  }
-
-  claim every step: Step {
-    if merging.is_largest_step(step, desk.live_hits(), desk.setup.required.size) {
-      (result == step)
-        == (100 * step >= window
-          and every number in 0..desk.setup.required.size { desk.counters[number].live_hits >= 20 })
-    }
-  }
-
-  if step_matters(desk, desk.step, window) { desk.step } else { none }
-}
-
-pub fn step_matters(desk: Desk, step: Step, window: Window) -> Bool {
-  required = desk.counters[..desk.setup.required.size]
-  required.all(counter => counter.live_hits >= fewest_hits_for_step)
-    and step * most_steps_in_window >= window
-}
-
 // `is_by_minute` says that the rates changed too much for one figure, so it's a sum of minutes.
 pub data Chance { matches: F64, is_overestimate: Bool, is_by_minute: Bool = false }
 
@@ -133,7 +98,7 @@ data Sample { live: Spans, hits: List<Size> }
 // Returns how many coincidences to expect if the required counters fired at random, each at a rate
 // that's steady within each minute. Returns none if there's no live time.
 pub fn chance(desk: Desk) -> Chance? {
-  (run, window, step) = (run_sample(desk), desk.setup.window, time_step(desk))
+  (run, window, step) = (run_sample(desk), desk.setup.window, time_steps.shown(desk))
   if run.live.parts.is_empty() { return none }
   whole = steady_chance(run, window, step)
 

@@ -1,18 +1,9 @@
 import random
+import ./desks { desk_with_ticks, new_desk, tell }
 import ./instants { Instant }
 import ./merging { Report }
 import ./model
 import ./setups { Name, Setup }
-
-fn new_desk(required: List<Name>, window: setups.Window = 1_000_000) -> Desk {
-  Desk.new(Setup { required, optional: ["side"], window, start: 0 })
-}
-
-// The times are in seconds.
-fn tell(edit desk: Desk, counter: Size, from: Int, to: Int, hits: [Int]) {
-  span = Span { from: from * second, to: to * second }
-  _ = desk.receive(Report { counter, span, hits: hits.map(at => Instant(at * second)) })
-}
 
 test "a required counter's silence is left out of every rate, and an optional one's of its own" {
   var desk = new_desk(["top", "bottom"])
@@ -119,18 +110,6 @@ test "noise doesn't look like rays, whatever its times are rounded to" {
   expect (F64(desk.coincidences().size) - expected.matches).abs() < 3.0 * expected.matches.sqrt()
 }
 
-// Each counter has its number of hits, on the first of `ticks` that are `step` apart.
-fn desk_with_ticks(hit_counts: [Int], ticks: Int, step: Int, window: setups.Window) -> Desk {
-  var desk = new_desk(List.filled_by(hit_counts.size, number => Name("c{number}")), window)
-  span = Span { from: 0, to: ticks * step }
-  for counter, count in hit_counts {
-    _ = desk.receive(Report { counter, span, hits: List.filled_by(count, n => Instant(n * step)) })
-  }
-
-  desk.judge(span.to)
-  desk
-}
-
 test "with any time step, chance is within 5% of the true average, or marked and above it" (
   seed: u64,
 ) {
@@ -149,32 +128,11 @@ test "with any time step, chance is within 5% of the true average, or marked and
 
   // This is the figure for steady rates, which doesn't depend on where the hits are.
   desk = desk_with_ticks(hit_counts, ticks, step, window)
-  expected = steady_chance(run_sample(desk), window, time_step(desk))
+  expected = steady_chance(run_sample(desk), window, time_steps.shown(desk))
   odds = hit_counts.map(count => F64(count) / F64(ticks))
   ratio = expected.matches / (model.coincidences_per_tick(odds, reach) * F64(ticks))
   expect if expected.is_overestimate { ratio >= 1.0 } else { 0.95 <= ratio <= 1.05 }
   expect expected.is_overestimate == hit_counts.any(count => count > most_unmarked)
-}
-
-test "a step counts from a hundredth of the window" {
-  steps =
-    [1_000_000, 1_000_001].map(window => time_step(desk_with_ticks([20, 20], 50, 10_000, window)))
-  expect steps == [10_000, none]
-}
-
-test "only the required counters' hits in live time set the step, which is at most a second" {
-  var desk = new_desk(["top", "bottom"])
-  for counter in 0..2 {
-    tell(edit desk, counter, 0, 200, List.filled_by(20, n => 10 * n))
-  }
-
-  // The first is optional, the second is set aside, and the last isn't judged.
-  for (counter, at) in [(2, 5 * second + 1), (0, 250 * second + 1), (1, 300 * second + 1)] {
-    _ = desk.receive(Report { counter, span: Span { from: at, to: at + 1 }, hits: [at] })
-  }
-
-  desk.judge(300 * second)
-  expect time_step(desk) == second
 }
 
 test "live time that's in scraps shorter than the step has all of its ticks" {
@@ -243,7 +201,7 @@ test "a minute's figure has its own live time and the run's step, wherever the r
   // With a step that's longer than the window, it's one's hits times the other's, over the ticks.
   // That's doubled for the second minute, whose figure is only an upper limit.
   expected = 100.0 * 100.0 / 6000.0 + 2.0 * 19.0 * 19.0 / 100.0
-  expect time_step(desk) == 10_000_000
+  expect time_steps.shown(desk) == 10_000_000
   expect chance(desk) is some(found)
     and (found.matches - expected).abs() < 0.0001
     and found.is_by_minute

@@ -6,6 +6,7 @@ import ./merging { Desk }
 import ./photos { Album, Photo }
 import ./rates { Tally }
 import ./stretches { Stretch }
+import ./time_steps
 import ./views { View }
 import ./wording
 
@@ -45,7 +46,7 @@ fn summary(view: View, local: Zone) -> Text {
   rows.push(["Silent time", "{wording.length(silent)}, left out of the rates"])
   if corrected(view) is some(counters) { rows.push(["Corrected", counters]) }
   rows.push(["Window", window(view)])
-  if rates.time_step(desk) is some(step) { rows.push(["Time step", wording.length(step)]) }
+  if time_steps.shown(desk) is some(step) { rows.push(["Time step", wording.length(step)]) }
   rows.push(["Coincidences", count])
   rows.push(["Expected by chance", by_chance])
   if chance?.is_by_minute == true {

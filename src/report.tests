@@ -186,31 +186,6 @@ test "chance allows for a time step that's longer than the window" {
   })
 }
 
-test "one hit with a fine time is enough to leave out the time step" {
-  with_machine(() => {
-    load_run(new_year, [
-      "top @0 @100 @0.001001 {spaced_hits(999, first: 101ms, apart: 100ms)}",
-      "bottom @0 @100 {spaced_hits(1000, first: 51ms, apart: 100ms)}",
-    ])
-    printed = output_of("report run")
-    expect row(printed, "Time step") is none and row(printed, "Expected by chance") == "19.6"
-  })
-}
-
-test "the time step takes 20 hits on each required counter, and ignores optional ones" {
-  count = each(19, 20)
-  with_machine(() => {
-    lines: List<Text> = [
-      "top @0 @100 {spaced_hits(1000, first: 1ms, apart: 100ms)}",
-      "bottom @0 @100 {spaced_hits(count, first: 51ms, apart: 100ms)}",
-      "side @0 @100 @7.123456",
-    ]
-    load_run(new_year, lines, "top bottom --optional side")
-    step = row(output_of("report run"), "Time step")
-    expect if count == 20 { step == "1 ms" } else { step is none }
-  })
-}
-
 test "hits that are waiting are counted, until they're judged" {
   with_machine(() => {
     desk = load_run(new_year, ["top @1 @11 @2.0001 @5.5001 @7.25", "bottom @1 @11 @2.0003 @5.5002"])

@@ -4,6 +4,7 @@ import ./rates
 import ./recording { Recording, is_rising }
 import ./setups { Window }
 import ./spans { Spans }
+import ./time_steps
 import ./views { View }
 
 // The rows run from this many widths behind to this many ahead.
@@ -19,13 +20,13 @@ pub fn Column.count(self, row: Row) -> Int { @counts[row + reach] }
 
 // Rows that were narrower than the time step, or no multiple of it, would be filled unevenly.
 pub fn row_width(view: View) -> Window {
-  claim if rates.time_step(view.desk) is some(step) {
+  claim if time_steps.shown(view.desk) is some(step) {
     result % step == 0 and result - step < view.desk.setup.window <= result
   } else {
     result == view.desk.setup.window
   }
 
-  view.desk.setup.window.round_up(rates.time_step(view.desk) else 1)
+  view.desk.setup.window.round_up(time_steps.shown(view.desk) else 1)
 }
 
 // Compares the counter numbered `other` with the first one.

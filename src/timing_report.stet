@@ -5,6 +5,7 @@ import ./corrections { Correction }
 import ./instants { Step }
 import ./recording { Recording }
 import ./setups { Window }
+import ./time_steps
 import ./timing { Peak, Row, reach }
 import ./views { View }
 import ./wording
@@ -42,7 +43,7 @@ fn closer_look(recording: Recording, view: View, number: Size) -> CloserLook? {
   if setup.window <= view.run_window { return none }
   window = max(setup.window / 10, view.run_window)
   if number >= setup.required.size { return CloserLook { window, step: 1 } }
-  CloserLook { window, step: corrections.step_for(recording, view.desk, window) else 1 }
+  CloserLook { window, step: time_steps.for_corrections(recording, view.desk, window) else 1 }
 }
 
 fn advice(name: Str, peak: Peak, width: Window, given: Correction, closer: CloserLook?) -> Text {
