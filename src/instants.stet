@@ -42,6 +42,8 @@ fn parse_fraction(digits: [u8]) -> Int? {
 
 pub fn format(at: Instant) -> Text { "{at / second}.{(at % second).zero_pad(9)}" }
 
+pub fn in_seconds(nanos: Int) -> F64 { F64(nanos) / F64(second) }
+
 pub fn from_moment(moment: Moment) -> Instant? { Instant.of(try moment.micros().checked_mul(1000)) }
 
 // A corrected time may be before 1970, so this takes any Int.

@@ -1,6 +1,7 @@
 // The text of the report on a run.
 import unicode
 import zone { Zone }
+import ./chance
 import ./instants
 import ./merging { Desk }
 import ./photos { Album, Photo }
@@ -29,8 +30,8 @@ fn summary(view: View, local: Zone) -> Text {
   var count = "{found.count}", by_chance = "unknown, with no live time"
   if per_minute(found) is some(rate) { count.add(", or {rate} a minute") }
 
-  chance = rates.chance(desk)
-  if chance is some(expected) {
+  estimate = chance.expected(desk)
+  if estimate is some(expected) {
     by_chance = figure(expected.matches)
     if expected.is_overestimate {
       by_chance.add(" or fewer, since the window is too wide for these rates")
@@ -49,7 +50,7 @@ fn summary(view: View, local: Zone) -> Text {
   if time_steps.shown(desk) is some(step) { rows.push(["Time step", wording.length(step)]) }
   rows.push(["Coincidences", count])
   rows.push(["Expected by chance", by_chance])
-  if chance?.is_by_minute == true {
+  if estimate?.is_by_minute == true {
     rows.push(["Unsteady rates", "chance is added up minute by minute"])
   }
 

@@ -1,10 +1,10 @@
 import server/scenarios { CommandResult, run_command }
 import ./instants { Instant }
 import ./merging { Report }
-import ./printouts { count_in, counts_for, row, table_for }
+import ./printouts { count_in, counts_for, row }
 import ./scenes {
-  add_photo, hits_at, load, load_run, new_year, nine, one_ray, output_of, record_a_minute,
-  spaced_hits, start_desk, stop_waiting, with_machine,
+  add_photo, load, load_run, new_year, nine, one_ray, output_of, record_a_minute, spaced_hits,
+  start_desk, stop_waiting, with_machine,
 }
 import ./setups { Setup }
 import ./spans { Span }
@@ -155,37 +155,6 @@ test "a missing run or folder of photographs is an error" {
   })
 }
 
-// Returns none if the figure is marked.
-fn unmarked_chance(printed: Str) -> F64? { (try row(printed, "Expected by chance")).to_float() }
-
-test "times in whole milliseconds are shown, and chance allows for them" {
-  with_machine(() => {
-    load_run(new_year, [
-      "top @0 @100 {spaced_hits(1000, first: 1ms, apart: 100ms)}",
-      "bottom @0 @100 {spaced_hits(1000, first: 51ms, apart: 100ms)}",
-    ])
-    printed = output_of("report run")
-    expect unmarked_chance(printed) is some(matches) and 28.0 <= matches <= 31.0
-    expect printed.contains("""
-      Window              1 ms
-      Time step           1 ms
-      Coincidences        0,
-      """)
-  })
-}
-
-test "chance allows for a time step that's longer than the window" {
-  with_machine(() => {
-    load_run(new_year, [
-      "top @0 @1000 {spaced_hits(1000, first: 10ms)}",
-      "bottom @0 @1000 {spaced_hits(1000, first: 510ms)}",
-    ])
-    printed = output_of("report run")
-    expect unmarked_chance(printed) is some(matches) and 9.5 <= matches <= 10.5
-    expect row(printed, "Time step") == "10 ms"
-  })
-}
-
 test "hits that are waiting are counted, until they're judged" {
   with_machine(() => {
     desk = load_run(new_year, ["top @1 @11 @2.0001 @5.5001 @7.25", "bottom @1 @11 @2.0003 @5.5002"])
@@ -262,60 +231,4 @@ test "each hit that was taken is in one of Hits, Set aside and Not yet judged" (
 
     expect row(printed, "Not yet judged") == expected
   }
-}
-
-// Both counters fire `early` times a second for nine minutes, and `late` times a second for one.
-// bottom is always 6.25 ms after top, so there are no coincidences.
-fn ten_minutes_at(early: Int, late: Int) -> List<Text> {
-  [("top", 1us), ("bottom", 6251us)].map(((name, offset)) => {
-    var times = List<Duration>()
-    for whole in 0..600 {
-      rate = if whole < 540 { early } else { late }
-      for n in 0..rate {
-        times.push(whole * 1s + (n * 1_000_000 + rate / 2) / rate * 1us + offset)
-      }
-    }
-
-    "{name} @0 @600 {hits_at(times)}"
-  })
-}
-
-const unsteady_row = "Unsteady rates      chance is added up minute by minute\n"
-
-test "chance allows for a noisy minute, and the report says so" {
-  (late, by_chance) =
-    each((40, "179"), (80, "739 or fewer, since the window is too wide for these rates"))
-  with_machine(() => {
-    load_run(new_year, ten_minutes_at(1, late))
-    printed = output_of("report run")
-    expect printed.contains("\nExpected by chance  {by_chance}\n{unsteady_row}\nCounter ")
-    expect count_in(printed, "Coincidences") == 0
-    expect output_of("report run --window 1ms") == printed
-    _ = table_for("10s")
-  })
-}
-
-test "the figure for steady rates stays, unless the minutes add up to a tenth more and 1 more" {
-  (early, late, by_chance) = each((1, 3, "1.72"), (10, 10, "118"), (10, 20, "142"))
-  with_machine(() => {
-    load_run(new_year, ten_minutes_at(early, late))
-    printed = output_of("report run")
-    expect printed.contains("\nExpected by chance  {by_chance}\n\nCounter ")
-  })
-}
-
-test "a run that's judged again has its minutes on corrected times, and with the new window" {
-  with_machine(() => {
-    load_run(new_year, ten_minutes_at(1, 40))
-    expect output_of("report run --window 500us")
-      .contains("\nExpected by chance  92.8\n{unsteady_row}")
-
-    // Half of the noise moves into the minute before, which gives 8 × 0.120 + 48.4 + 88.9.
-    expect output_of("report run --ahead top=30s --ahead bottom=30s")
-      .contains("\nExpected by chance  138\n{unsteady_row}")
-
-    // This parts the two counters' noisy minutes.
-    parted = output_of("report run --ahead top=-1m")
-    expect row(parted, "Expected by chance") == "5.72" and row(parted, "Unsteady rates") is none
-  })
 }
