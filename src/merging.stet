@@ -24,7 +24,7 @@ pub data Counter {
   heard: Spans,     // The time that it reported before that time was judged.
   reported: Spans,  // The same, with what came late.
   live_hits: Size = 0,
-  idle_hits: Size = 0,  // These were heard while a required counter was silent.
+  set_aside_hits: Size = 0,  // These were heard while a required counter was silent.
   late_hits: Size = 0,
 }
 
@@ -96,8 +96,8 @@ pub type Desk {
         and not is_live(@counters, @setup, at))
   }
   claim every number in 0..@counters.size {
-    @counters[number].live_hits == hit_count(@matcher.added, number)
-      and @counters[number].idle_hits == hit_count(@set_aside, number)
+    @counters[number].live_hits == hit_count(@matcher.added, number, :whole_run)
+      and @counters[number].set_aside_hits == hit_count(@set_aside, number, :whole_run)
   }
   claim is_largest_step(@step, @matcher.added, @setup.required.size)
   claim counts_minutes(@hits_by_minute, @matcher.added, @setup)
@@ -112,7 +112,7 @@ pub spec fn counts_minutes(
     if by_minute.get(index) is some(counts) { counts.size == setup.required.size }
   })
     and every number in 0..setup.required.size, index: Int {
-      minute_count(hits, number, setup.start, index)
+      hit_count(hits, number, :minute(setup.start, index))
         == if by_minute.get(index) is some(counts) { counts[number] } else { 0 }
     }
 }
@@ -120,11 +120,6 @@ pub spec fn counts_minutes(
 // Whether the moment is in that minute of a run, whose first is 0.
 pub spec fn is_in_minute(at: Int, start: Int, index: Int) -> Bool {
   start + index * 60_000_000_000 <= at < start + (index + 1) * 60_000_000_000
-}
-
-pub spec fn minute_count(hits: SpecSet<(Int, Int)>, number: Int, start: Int, index: Int) -> Int {
-  opaque
-  all_time().count(at => hits.has((number, at)) and is_in_minute(at, start, index))
 }
 
 // Whether it's the largest step that divides the time of each of the required counters' hits.
@@ -150,10 +145,19 @@ pub spec fn is_heard_hit(counters: [Counter], reports: [Report], number: Int, at
     and has_fired(reports, number, at)
 }
 
-// Returns how many of the hits are that counter's.
-pub spec fn hit_count(hits: SpecSet<(Int, Int)>, number: Int) -> Int {
+pub spec type Period = whole_run | minute(start: Int, index: Int)
+
+pub spec fn Period.has(self, at: Int) -> Bool {
+  match self {
+    :whole_run => true
+    :minute(start, index) => is_in_minute(at, start, index)
+  }
+}
+
+// Returns how many of the hits are that counter's, and in that period.
+pub spec fn hit_count(hits: SpecSet<(Int, Int)>, number: Int, period: Period) -> Int {
   opaque
-  all_time().count(at => hits.has((number, at)))
+  all_time().count(at => hits.has((number, at)) and period.has(at))
 }
 
 pub spec fn rule_for(setup: Setup) -> Rule {
@@ -171,7 +175,6 @@ pub fn Desk.new(setup: Setup) -> Desk {
   var matcher = Matcher.new(setup.required.size, setup.optional.size, setup.window)
   matcher.judge_before(setup.start)  // Its horizon keeps in step with `judged_until`.
   proof no_hits(matcher.added)
-  proof no_hits_in_minutes(matcher.added, setup.start)
   proof no_hits(SpecSet<(Int, Int)>())
   Desk {
     setup,
@@ -192,7 +195,7 @@ pub fn Desk.unjudged_hits(self, number: Size) -> Size {
     .count(at => at >= @judged_until and is_heard_hit(@counters, @received, number, at))
 
   // Each hit that it has taken is counted once: in live time, set aside, or here.
-  claim @counters[number].live_hits + @counters[number].idle_hits + result
+  claim @counters[number].live_hits + @counters[number].set_aside_hits + result
     == all_time().count(at => is_heard_hit(@counters, @received, number, at))
 
   proof counts_are_exact(self, number)
@@ -402,8 +405,8 @@ pub fn Desk.judge(edit self, deadline: Instant) {
     }
 
     invariant every number in 0..@counters.size {
-      @counters[number].live_hits == hit_count(@matcher.added, number)
-        and @counters[number].idle_hits == hit_count(@set_aside, number)
+      @counters[number].live_hits == hit_count(@matcher.added, number, :whole_run)
+        and @counters[number].set_aside_hits == hit_count(@set_aside, number, :whole_run)
     }
 
     invariant is_largest_step(@step, @matcher.added, @setup.required.size)
@@ -411,7 +414,6 @@ pub fn Desk.judge(edit self, deadline: Instant) {
 
     if @counters[..@setup.required.size].all(counter => counter.heard.has(hit.at)) {
       proof one_more_hit(@matcher.added, hit.counter, hit.at)
-      proof one_more_in_minute(@matcher.added, hit.counter, hit.at, @setup.start)
       @counters[hit.counter].live_hits += 1
       if hit.counter < @setup.required.size {
         @step = instants.refine(@step, hit.at)
@@ -421,7 +423,7 @@ pub fn Desk.judge(edit self, deadline: Instant) {
       @matcher.add(hit.counter, hit.at)
     } else {
       proof one_more_hit(@set_aside, hit.counter, hit.at)
-      @counters[hit.counter].idle_hits += 1
+      @counters[hit.counter].set_aside_hits += 1
       @set_aside = proof_only(@set_aside.with_key((hit.counter, hit.at)))
     }
   }

@@ -43,7 +43,7 @@ test "the part of a late report that's in time is used" {
   desk.judge(50)
   for _ in 0..2 { expect desk.tell(1, 0, 100, [20, 70]) == :late }
   expect desk.times() == [[70, 70, 70]]
-  expect desk.counters.map(each => (each.live_hits, each.idle_hits, each.late_hits))
+  expect desk.counters.map(each => (each.live_hits, each.set_aside_hits, each.late_hits))
     == [(1, 1, 0), (1, 0, 1), (1, 1, 0)]
 }
 
@@ -153,6 +153,6 @@ test "with any deadlines, each hit is accounted for once" (seed: u64) {
   desk.judge(1000)
   for number, counter in desk.counters {
     sent = Set.of(reports.filter(each => each.counter == number).flat_map(each => each.hits))
-    expect counter.live_hits + counter.idle_hits + counter.late_hits == sent.size
+    expect counter.live_hits + counter.set_aside_hits + counter.late_hits == sent.size
   }
 }

@@ -52,7 +52,7 @@ pub proof fn order_is_ignored(a: Desk, b: Desk) {
   )
   prove every number in 0..a.counters.size {
     a.counters[number].live_hits == b.counters[number].live_hits
-      and a.counters[number].idle_hits == b.counters[number].idle_hits
+      and a.counters[number].set_aside_hits == b.counters[number].set_aside_hits
   } by {
     merging.counts_are_exact(a, number)
     merging.counts_are_exact(b, number)

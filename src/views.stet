@@ -214,11 +214,11 @@ fn corrected_account(recording: Recording, desk: Desk, number: Size, ahead: Corr
       at => desk.has_judged_hit(number, at),
       at => start <= at < until and lists(hits, at + ahead),
     )
-    prove desk.counters[number].live_hits + desk.counters[number].idle_hits
+    prove desk.counters[number].live_hits + desk.counters[number].set_aside_hits
       == all_time().count(at => desk.has_judged_hit(number, at))
 
     // So the new desk has counted just the hits that are corrected into its judged time.
-    prove desk.counters[number].live_hits + desk.counters[number].idle_hits
+    prove desk.counters[number].live_hits + desk.counters[number].set_aside_hits
       == hits.count(at => start <= at - ahead < until)
     each_counts_once(hits, 0, 0, Int.max_value())
     prove hits.size == all_time().count(at => is_heard_hit(run.counters, run.received, number, at))
@@ -234,7 +234,8 @@ fn corrected_account(recording: Recording, desk: Desk, number: Size, ahead: Corr
   Account {
     ..own,
     ahead,
-    set_aside: desk.counters[number].idle_hits + hits.count(at => at - ahead < desk.setup.start),
+    set_aside: desk.counters[number].set_aside_hits
+      + hits.count(at => at - ahead < desk.setup.start),
     unjudged: hits.count(at => at - ahead >= desk.judged_until),
     reported_until: own.reported_until.map(at => at - ahead),
   }
@@ -243,7 +244,7 @@ fn corrected_account(recording: Recording, desk: Desk, number: Size, ahead: Corr
 fn account_for(desk: Desk, number: Size) -> Account {
   counter = desk.counters[number]
   Account {
-    set_aside: counter.idle_hits,
+    set_aside: counter.set_aside_hits,
     unjudged: desk.unjudged_hits(number),
     late: counter.late_hits,
     reported_until: counter.reported.parts.last()?.to,

@@ -19,43 +19,22 @@ pub proof fn one_more_report(reports: [Report], report: Report) {
 
 proof fn one_more_hit(hits: SpecSet<(Int, Int)>, counter: Int, at: Instant) {
   require not hits.has((counter, at))
-  claim every number: Int {
-    hit_count(hits.with_key((counter, at)), number)
-      == hit_count(hits, number) + Int(number == counter)
+  claim every number: Int, period: Period {
+    hit_count(hits.with_key((counter, at)), number, period)
+      == hit_count(hits, number, period) + Int(number == counter and period.has(at))
   } by {
     count_differs_at(
       all_time(),
       at,
-      each => hits.has((number, each)),
-      each => hits.with_key((counter, at)).has((number, each)),
+      each => hits.has((number, each)) and period.has(each),
+      each => hits.with_key((counter, at)).has((number, each)) and period.has(each),
     )
   }
 }
 
 proof fn no_hits(hits: SpecSet<(Int, Int)>) {
   require every number: Int, at: Int { not hits.has((number, at)) }
-  claim every number: Int { hit_count(hits, number) == 0 }
-}
-
-proof fn one_more_in_minute(hits: SpecSet<(Int, Int)>, counter: Int, at: Instant, start: Int) {
-  require not hits.has((counter, at))
-  claim every number: Int, index: Int {
-    minute_count(hits.with_key((counter, at)), number, start, index)
-      == minute_count(hits, number, start, index)
-        + Int(number == counter and is_in_minute(at, start, index))
-  } by {
-    count_differs_at(
-      all_time(),
-      at,
-      each => hits.has((number, each)) and is_in_minute(each, start, index),
-      each => hits.with_key((counter, at)).has((number, each)) and is_in_minute(each, start, index),
-    )
-  }
-}
-
-proof fn no_hits_in_minutes(hits: SpecSet<(Int, Int)>, start: Int) {
-  require every number: Int, at: Int { not hits.has((number, at)) }
-  claim every number: Int, index: Int { minute_count(hits, number, start, index) == 0 }
+  claim every number: Int, period: Period { hit_count(hits, number, period) == 0 }
 }
 
 // A minute's counts are of just the live hits in it, and a minute that has any is listed.
@@ -65,16 +44,16 @@ pub proof fn minutes_are_exact(desk: Desk, number: Int, index: Int) {
       .count(at => desk.is_live_hit(number, at) and is_in_minute(at, desk.setup.start, index))
     == if desk.hits_by_minute.get(index) is some(counts) { counts[number] } else { 0 }
 
-  unfold minute_count(desk.matcher.added, number, desk.setup.start, index)
+  unfold hit_count(desk.matcher.added, number, :minute(desk.setup.start, index))
 }
 
 // Each counter's counts are of just its judged hits, in live time and out of it.
 pub proof fn counts_are_exact(desk: Desk, number: Int) {
   require 0 <= number < desk.counters.size
   claim desk.counters[number].live_hits == all_time().count(at => desk.is_live_hit(number, at))
-  claim desk.counters[number].idle_hits
+  claim desk.counters[number].set_aside_hits
     == all_time().count(at => desk.has_judged_hit(number, at) and not desk.is_live_hit(number, at))
 
-  unfold hit_count(desk.matcher.added, number)
-  unfold hit_count(desk.set_aside, number)
+  unfold hit_count(desk.matcher.added, number, :whole_run)
+  unfold hit_count(desk.set_aside, number, :whole_run)
 }
