@@ -1,6 +1,7 @@
 // How many coincidences chance alone would explain.
 import ./instants { Step, all_time, in_seconds, minute }
-import ./merging { Desk, is_in_minute, is_live }
+import ./ledger { is_in_minute }
+import ./merging { Desk, is_live }
 import ./rates
 import ./setups { Window }
 import ./spans { Span, Spans }
@@ -31,7 +32,7 @@ pub fn expected(desk: Desk) -> Chance? {
   whole = steady_chance(run, window, step)
 
   // A minute with no hits would add nothing.
-  minutes = desk.hits_by_minute.keys()
+  minutes = desk.ledger.hits_by_minute.keys()
     .map(index => steady_chance(minute_sample(desk, run.live, index), window, step))
   sum = minutes.sum(each => each.matches)
   if not is_unsteady(sum, whole.matches) { return whole }
@@ -47,8 +48,7 @@ fn is_unsteady(sum_of_minutes: F64, steady: F64) -> Bool {
 }
 
 fn run_sample(desk: Desk) -> Sample {
-  hits = desk.counters[..desk.setup.required.size].map(counter => counter.live_hits)
-  Sample { live: rates.live_time(desk), hits }
+  Sample { live: rates.live_time(desk), hits: desk.ledger.live_hits[..desk.setup.required.size] }
 }
 
 // `live` is the whole run's live time.
@@ -72,7 +72,7 @@ fn minute_sample(desk: Desk, live: Spans, index: Int) -> Sample {
 
   from = desk.setup.start + index * minute
   span = Span { from, to: min(from + minute, desk.judged_until) }
-  Sample { live: live.within(span), hits: desk.hits_by_minute[index] }
+  Sample { live: live.within(span), hits: desk.ledger.hits_by_minute[index] }
 }
 
 // Returns the figure for a sample in which each counter fired at one steady rate.

@@ -10,6 +10,12 @@ fn report(counter: Size, hits: List<Instant>) -> Report {
   Report { counter, span: Span { from: 0, to: 100 }, hits }
 }
 
+fn has_same_counts(a: Desk, b: Desk) -> Bool {
+  a.counters == b.counters
+    and a.ledger.live_hits == b.ledger.live_hits
+    and a.ledger.set_aside_hits == b.ledger.set_aside_hits
+}
+
 test "a replay gives the same desk, with the same late hits" {
   var journal = Journal.open("run", setup)
   expect journal.commit(Round { reports: [report(0, [20, 70])], deadline: 50 }) == [:ok]
@@ -17,11 +23,11 @@ test "a replay gives the same desk, with the same late hits" {
 
   desk = read_run("run")
   expect desk.setup == setup and desk.judged_until == 100
-  expect desk.counters == journal.desk.counters and desk.counters[1].late_hits == 1
+  expect has_same_counts(desk, journal.desk) and desk.counters[1].late_hits == 1
   expect desk.coincidences() == journal.desk.coincidences() and desk.coincidences().size == 1
 
   recording = read_recording("run")
-  expect recording.desk.counters == desk.counters and recording.hits == [[20, 70], [70]]
+  expect has_same_counts(recording.desk, desk) and recording.hits == [[20, 70], [70]]
 }
 
 // Its reports may overlap, contradict each other or be late.
@@ -43,7 +49,7 @@ test "a run that's reopened after each round goes as one that never stops" (seed
     round = made_up_round(edit rng, 10 * number)
     var reopened = Journal.open("reopened", setup)
     expect reopened.commit(round) == steady.commit(round)
-    expect reopened.desk.counters == steady.desk.counters
+    expect has_same_counts(reopened.desk, steady.desk)
     expect reopened.desk.coincidences() == steady.desk.coincidences()
     expect reopened.desk.judged_until == steady.desk.judged_until
   }

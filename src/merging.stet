@@ -6,7 +6,8 @@
 part proofs/merging
 
 import ./backlog { Backlog, Hit }
-import ./instants { Instant, Step, all_time, minute, second }
+import ./instants { Instant, all_time }
+import ./ledger { Ledger }
 import ./matching { Coincidence, Matcher }
 import ./rule { Rule }
 import ./setups { Setup }
@@ -23,8 +24,6 @@ pub type Receipt = ok | late | repeated | early
 pub data Counter {
   heard: Spans,     // The time that it reported before that time was judged.
   reported: Spans,  // The same, with what came late.
-  live_hits: Size = 0,
-  set_aside_hits: Size = 0,  // These were heard while a required counter was silent.
   late_hits: Size = 0,
 }
 
@@ -49,14 +48,10 @@ pub type Desk {
   pub readonly counters: List<Counter>,
   pub readonly deadline: Instant,      // The allowed delay has run out for all time before this.
   pub readonly judged_until: Instant,  // Nothing before this can change any more.
-  // The largest step that divides the time of each required counter's hits in live time.
-  pub readonly step: Step = second,
-  // Each required counter's hits in live time, for each minute that has any. The run's first is 0.
-  pub readonly hits_by_minute: Map<Int, List<Size>> = Map(),
+  pub readonly ledger: Ledger,
   unjudged: Backlog,
   matcher: Matcher,
   pub readonly received: ProofOnly<List<Report>> = proof_only([]),
-  set_aside: ProofOnly<SpecSet<(Int, Int)>> = proof_only(SpecSet<(Int, Int)>()),
 }
   // A moment is only judged once every counter has reported it, or its deadline has passed.
   claim every counter in @counters, at in @deadline..@judged_until { counter.heard.covers(at) }
@@ -90,46 +85,12 @@ pub type Desk {
         and is_live(@counters, @setup, at))
   }
   claim every number: Int, at: Int {
-    @set_aside.has((number, at))
+    @ledger.set_aside.has((number, at))
       == (at < @judged_until
         and is_heard_hit(@counters, @received, number, at)
         and not is_live(@counters, @setup, at))
   }
-  claim every number in 0..@counters.size {
-    @counters[number].live_hits == hit_count(@matcher.added, number, :whole_run)
-      and @counters[number].set_aside_hits == hit_count(@set_aside, number, :whole_run)
-  }
-  claim is_largest_step(@step, @matcher.added, @setup.required.size)
-  claim counts_minutes(@hits_by_minute, @matcher.added, @setup)
-
-// Whether each required counter's hits are counted in their own minutes, and in no others.
-pub spec fn counts_minutes(
-  by_minute: Map<Int, List<Size>>,
-  hits: SpecSet<(Int, Int)>,
-  setup: Setup,
-) -> Bool {
-  (every index: Int {
-    if by_minute.get(index) is some(counts) { counts.size == setup.required.size }
-  })
-    and every number in 0..setup.required.size, index: Int {
-      hit_count(hits, number, :minute(setup.start, index))
-        == if by_minute.get(index) is some(counts) { counts[number] } else { 0 }
-    }
-}
-
-// Whether the moment is in that minute of a run, whose first is 0.
-pub spec fn is_in_minute(at: Int, start: Int, index: Int) -> Bool {
-  start + index * 60_000_000_000 <= at < start + (index + 1) * 60_000_000_000
-}
-
-// Whether it's the largest step that divides the time of each of the required counters' hits.
-pub spec fn is_largest_step(step: Step, hits: SpecSet<(Int, Int)>, required: Int) -> Bool {
-  (every number in 0..required, at: Int {
-    if hits.has((number, at)) { at % step == 0 }
-  })
-    and (step == second
-      or any number in 0..required, at: Int { hits.has((number, at)) and at % (10 * step) != 0 })
-}
+  claim @ledger.setup == @setup and identical(@ledger.live, @matcher.added)
 
 // Whether every required counter was heard at that moment.
 pub spec fn is_live(counters: [Counter], setup: Setup, at: Int) -> Bool {
@@ -143,21 +104,6 @@ pub spec fn is_heard_hit(counters: [Counter], reports: [Report], number: Int, at
   0 <= number < counters.size
     and counters[number].heard.covers(at)
     and has_fired(reports, number, at)
-}
-
-pub spec type Period = whole_run | minute(start: Int, index: Int)
-
-pub spec fn Period.has(self, at: Int) -> Bool {
-  match self {
-    :whole_run => true
-    :minute(start, index) => is_in_minute(at, start, index)
-  }
-}
-
-// Returns how many of the hits are that counter's, and in that period.
-pub spec fn hit_count(hits: SpecSet<(Int, Int)>, number: Int, period: Period) -> Int {
-  opaque
-  all_time().count(at => hits.has((number, at)) and period.has(at))
 }
 
 pub spec fn rule_for(setup: Setup) -> Rule {
@@ -174,13 +120,12 @@ pub fn Desk.new(setup: Setup) -> Desk {
 
   var matcher = Matcher.new(setup.required.size, setup.optional.size, setup.window)
   matcher.judge_before(setup.start)  // Its horizon keeps in step with `judged_until`.
-  proof no_hits(matcher.added)
-  proof no_hits(SpecSet<(Int, Int)>())
   Desk {
     setup,
     counters: List.filled(setup.names().size, Counter { heard: Spans(), reported: Spans() }),
     deadline: setup.start,
     judged_until: setup.start,
+    ledger: Ledger.new(setup),
     unjudged: Backlog.new(),
     matcher,
   }
@@ -195,7 +140,7 @@ pub fn Desk.unjudged_hits(self, number: Size) -> Size {
     .count(at => at >= @judged_until and is_heard_hit(@counters, @received, number, at))
 
   // Each hit that it has taken is counted once: in live time, set aside, or here.
-  claim @counters[number].live_hits + @counters[number].set_aside_hits + result
+  claim @ledger.live_hits[number] + @ledger.set_aside_hits[number] + result
     == all_time().count(at => is_heard_hit(@counters, @received, number, at))
 
   proof counts_are_exact(self, number)
@@ -360,7 +305,7 @@ pub fn Desk.judge(edit self, deadline: Instant) {
   claim @deadline == max(old @deadline, deadline) and @judged_until >= old @judged_until
   claim @coincidences().starts_with((old self).coincidences())
   claim identical(@received, old @received) and @setup == old @setup
-  claim has_same_reports(@counters, old @counters)
+  claim @counters == old @counters
   claim @is_waiting() and @is_on_time() == (old self).is_on_time()
 
   // It goes no further than the deadline if nobody has reported that moment.
@@ -371,60 +316,28 @@ pub fn Desk.judge(edit self, deadline: Instant) {
 
   until = settled_until(@counters, max(@judged_until, deadline))
   while @unjudged.pop_before(until) is some(hit) {
-    invariant has_same_reports(@counters, old @counters)
+    invariant @ledger.setup == @setup and identical(@ledger.live, @matcher.added)
+    invariant @matcher.rule() == (old @matcher).rule()
+      and @matcher.horizon == old @matcher.horizon
+      and @matcher.found == old @matcher.found
+
+    // The hits that have left the backlog are its earliest, and each has been counted.
     invariant every number: Int, at: Int {
       @unjudged.holds(number, at) == (old @unjudged).holds(number, at)
         or (at < until and (old @unjudged).holds(number, at))
     }
 
-    invariant @matcher.rule() == (old @matcher).rule()
-      and @matcher.horizon == old @matcher.horizon
-      and @matcher.found == old @matcher.found
-    invariant every number: Int, at: Int {
-      @matcher.added.has((number, at))
-        == (is_heard_hit(old @counters, @received, number, at)
-          and not @unjudged.holds(number, at)
-          and is_live(old @counters, @setup, at))
-    }
-
-    invariant every number: Int, at: Int {
-      @set_aside.has((number, at))
-        == (is_heard_hit(old @counters, @received, number, at)
-          and not @unjudged.holds(number, at)
-          and not is_live(old @counters, @setup, at))
-    }
-
     invariant every number: Int, at: Int, later: Int {
-      if @matcher.added.has((number, at)) and @unjudged.holds(number, later) { at < later }
+      if @ledger.live.has((number, at)) and @unjudged.holds(number, later) { at < later }
     }
 
-    invariant every number: Int, at: Int {
-      if is_heard_hit(old @counters, @received, number, at) and at >= until {
-        @unjudged.holds(number, at)
-      }
-    }
-
-    invariant every number in 0..@counters.size {
-      @counters[number].live_hits == hit_count(@matcher.added, number, :whole_run)
-        and @counters[number].set_aside_hits == hit_count(@set_aside, number, :whole_run)
-    }
-
-    invariant is_largest_step(@step, @matcher.added, @setup.required.size)
-    invariant counts_minutes(@hits_by_minute, @matcher.added, @setup)
+    invariant counts_the_rest(@ledger, @unjudged, @counters, @received)
 
     if @counters[..@setup.required.size].all(counter => counter.heard.has(hit.at)) {
-      proof one_more_hit(@matcher.added, hit.counter, hit.at)
-      @counters[hit.counter].live_hits += 1
-      if hit.counter < @setup.required.size {
-        @step = instants.refine(@step, hit.at)
-        count_in_minute(edit @hits_by_minute, @setup, hit)
-      }
-
+      @ledger.count_live(hit)
       @matcher.add(hit.counter, hit.at)
     } else {
-      proof one_more_hit(@set_aside, hit.counter, hit.at)
-      @counters[hit.counter].set_aside_hits += 1
-      @set_aside = proof_only(@set_aside.with_key((hit.counter, hit.at)))
+      @ledger.count_set_aside(hit)
     }
   }
 
@@ -432,17 +345,18 @@ pub fn Desk.judge(edit self, deadline: Instant) {
   (@deadline, @judged_until) = (max(@deadline, deadline), until)
 }
 
-fn count_in_minute(edit hits_by_minute: Map<Int, List<Size>>, setup: Setup, hit: Hit) {
-  index = (hit.at - setup.start) / minute
-  edit counts = hits_by_minute.get_or_insert_by(index, () => List.filled(setup.required.size, 0))
-  counts[hit.counter] += 1
-}
-
-pub spec fn has_same_reports(a: [Counter], b: [Counter]) -> Bool {
-  a.size == b.size and every number in 0..a.size {
-    a[number].heard == b[number].heard
-      and a[number].reported == b[number].reported
-      and a[number].late_hits == b[number].late_hits
+// Whether the ledger has just the heard hits that aren't in the backlog, each as live or set aside.
+spec fn counts_the_rest(
+  counted: Ledger,
+  unjudged: Backlog,
+  counters: [Counter],
+  reports: [Report],
+) -> Bool {
+  every number: Int, at: Int {
+    is_judged = is_heard_hit(counters, reports, number, at) and not unjudged.holds(number, at)
+    counted.live.has((number, at)) == (is_judged and is_live(counters, counted.setup, at))
+      and counted.set_aside.has((number, at))
+        == (is_judged and not is_live(counters, counted.setup, at))
   }
 }
 

@@ -43,8 +43,8 @@ test "the part of a late report that's in time is used" {
   desk.judge(50)
   for _ in 0..2 { expect desk.tell(1, 0, 100, [20, 70]) == :late }
   expect desk.times() == [[70, 70, 70]]
-  expect desk.counters.map(each => (each.live_hits, each.set_aside_hits, each.late_hits))
-    == [(1, 1, 0), (1, 0, 1), (1, 1, 0)]
+  expect desk.ledger.live_hits == [1, 1, 1] and desk.ledger.set_aside_hits == [1, 0, 1]
+  expect desk.counters.map(each => each.late_hits) == [0, 1, 0]
 }
 
 test "a report that's sent again adds nothing, before it's judged or after" {
@@ -55,7 +55,7 @@ test "a report that's sent again adds nothing, before it's judged or after" {
   }
 
   expect desk.times() == [[50, 50, 50]]
-  expect desk.counters.all(each => each.live_hits == 1 and each.late_hits == 0)
+  expect desk.ledger.live_hits == [1, 1, 1] and desk.counters.all(each => each.late_hits == 0)
 }
 
 test "where one counter's reports contradict each other, the first stands" {
@@ -135,7 +135,8 @@ test "in any order that meets the deadlines, the result is the model's" (seed: u
   hits = model_live_hits(reports)
   expect desk.times() == model.coincidences(hits, 2, 3, window)
   for number, counter in desk.counters {
-    expect counter.live_hits == hits.count(hit => hit.1 == number) and counter.late_hits == 0
+    expect desk.ledger.live_hits[number] == hits.count(hit => hit.1 == number)
+    expect counter.late_hits == 0
   }
 }
 
@@ -153,6 +154,7 @@ test "with any deadlines, each hit is accounted for once" (seed: u64) {
   desk.judge(1000)
   for number, counter in desk.counters {
     sent = Set.of(reports.filter(each => each.counter == number).flat_map(each => each.hits))
-    expect counter.live_hits + counter.set_aside_hits + counter.late_hits == sent.size
+    expect desk.ledger.live_hits[number] + desk.ledger.set_aside_hits[number] + counter.late_hits
+      == sent.size
   }
 }

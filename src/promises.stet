@@ -17,6 +17,8 @@ pub proof fn order_is_ignored(a: Desk, b: Desk) {
 
   claim a.judged_until == b.judged_until and a.coincidences() == b.coincidences()
   claim every number in 0..a.counters.size { a.counters[number] == b.counters[number] }
+  claim a.ledger.live_hits == b.ledger.live_hits
+    and a.ledger.set_aside_hits == b.ledger.set_aside_hits
 
   prove every number: Int, at: Int {
     is_reported(a.received, number, at) == is_reported(b.received, number, at)
@@ -51,8 +53,8 @@ pub proof fn order_is_ignored(a: Desk, b: Desk) {
     a.judged_until - a.setup.window,
   )
   prove every number in 0..a.counters.size {
-    a.counters[number].live_hits == b.counters[number].live_hits
-      and a.counters[number].set_aside_hits == b.counters[number].set_aside_hits
+    a.ledger.live_hits[number] == b.ledger.live_hits[number]
+      and a.ledger.set_aside_hits[number] == b.ledger.set_aside_hits[number]
   } by {
     merging.counts_are_exact(a, number)
     merging.counts_are_exact(b, number)

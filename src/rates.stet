@@ -45,8 +45,7 @@ pub fn hit_tally(desk: Desk, number: Size) -> Tally {
     .count(at => is_measured(desk, number, at) and merging.has_fired(desk.received, number, at))
   claim result.nanos == all_time().count(at => is_measured(desk, number, at))
 
-  counter = desk.counters[number]
-  measured = live_time(desk).intersection(counter.heard)
+  measured = live_time(desk).intersection(desk.counters[number].heard)
   proof {
     merging.counts_are_exact(desk, number)
     count_same(
@@ -56,7 +55,7 @@ pub fn hit_tally(desk: Desk, number: Size) -> Tally {
     )
   }
 
-  Tally { count: counter.live_hits, nanos: measured.length() }
+  Tally { count: desk.ledger.live_hits[number], nanos: measured.length() }
 }
 
 spec fn is_measured(desk: Desk, number: Size, at: Int) -> Bool {

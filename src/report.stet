@@ -98,7 +98,7 @@ fn counter_table(view: View, local: Zone) -> Text {
     account = view.accounts[number]
     rows.push([
       if number < desk.setup.required.size { name } else { "{name} (optional)" },
-      "{counter.live_hits}",
+      "{desk.ledger.live_hits[number]}",
       rates.hit_rate(desk, number).map(rate => figure(rate)) else "-",
       "{account.set_aside}",
       "{account.late}",

@@ -4,6 +4,7 @@
 // allow for. `for_corrections` is the one that `--ahead` has to keep to. They only differ if the
 // run shows no step until it's corrected.
 import ./instants { Step, second }
+import ./ledger
 import ./merging { Desk }
 import ./recording { Recording }
 import ./setups { Window }
@@ -23,19 +24,21 @@ pub fn shown(desk: Desk) -> Step? {
 
 // Returns the step that would be shown if the run had this window.
 pub fn shown_with_window(desk: Desk, window: Window) -> Step? {
-  claim if result is some(step) {
-    merging.is_largest_step(step, desk.live_hits(), desk.setup.required.size)
-  }
+  spec required = desk.setup.required.size
+  claim if result is some(step) { ledger.is_largest_step(step, desk.live_hits(), required) }
 
   claim every step: Step {
-    if merging.is_largest_step(step, desk.live_hits(), desk.setup.required.size) {
+    if ledger.is_largest_step(step, desk.live_hits(), required) {
       (result == step)
         == (100 * step >= window
-          and every number in 0..desk.setup.required.size { desk.counters[number].live_hits >= 20 })
+          and every number in 0..required { desk.ledger.live_hits[number] >= 20 })
     }
+  } by {
+    ledger.largest_step_is_unique(step, desk.ledger.step, desk.live_hits(), required)
   }
 
-  if has_enough_hits(desk) and is_coarse(desk.step, window) { desk.step } else { none }
+  largest = desk.ledger.step
+  if has_enough_hits(desk) and is_coarse(largest, window) { largest } else { none }
 }
 
 // Returns the step that the required counters' corrections have to keep to, with that window.
@@ -60,8 +63,7 @@ fn dividing_all_times(recording: Recording) -> Step {
 }
 
 fn has_enough_hits(desk: Desk) -> Bool {
-  required = desk.counters[..desk.setup.required.size]
-  required.all(counter => counter.live_hits >= fewest_hits_for_step)
+  desk.ledger.live_hits[..desk.setup.required.size].all(hits => hits >= fewest_hits_for_step)
 }
 
 fn is_coarse(step: Step, window: Window) -> Bool { step * most_steps_in_window >= window }

@@ -44,7 +44,7 @@ spec fn accounts_for_each_hit(
 ) -> Bool {
   0 <= number < desk.counters.size
     and account.ahead == ahead
-    and desk.counters[number].live_hits + account.set_aside + account.unjudged
+    and desk.ledger.live_hits[number] + account.set_aside + account.unjudged
       == all_time().count(at => is_heard_hit(own.counters, own.received, number, at))
     and account.unjudged == all_time().count(
       at => at - ahead >= desk.judged_until and is_heard_hit(own.counters, own.received, number, at)
@@ -214,11 +214,11 @@ fn corrected_account(recording: Recording, desk: Desk, number: Size, ahead: Corr
       at => desk.has_judged_hit(number, at),
       at => start <= at < until and lists(hits, at + ahead),
     )
-    prove desk.counters[number].live_hits + desk.counters[number].set_aside_hits
+    prove desk.ledger.live_hits[number] + desk.ledger.set_aside_hits[number]
       == all_time().count(at => desk.has_judged_hit(number, at))
 
     // So the new desk has counted just the hits that are corrected into its judged time.
-    prove desk.counters[number].live_hits + desk.counters[number].set_aside_hits
+    prove desk.ledger.live_hits[number] + desk.ledger.set_aside_hits[number]
       == hits.count(at => start <= at - ahead < until)
     each_counts_once(hits, 0, 0, Int.max_value())
     prove hits.size == all_time().count(at => is_heard_hit(run.counters, run.received, number, at))
@@ -234,8 +234,7 @@ fn corrected_account(recording: Recording, desk: Desk, number: Size, ahead: Corr
   Account {
     ..own,
     ahead,
-    set_aside: desk.counters[number].set_aside_hits
-      + hits.count(at => at - ahead < desk.setup.start),
+    set_aside: desk.ledger.set_aside_hits[number] + hits.count(at => at - ahead < desk.setup.start),
     unjudged: hits.count(at => at - ahead >= desk.judged_until),
     reported_until: own.reported_until.map(at => at - ahead),
   }
@@ -244,7 +243,7 @@ fn corrected_account(recording: Recording, desk: Desk, number: Size, ahead: Corr
 fn account_for(desk: Desk, number: Size) -> Account {
   counter = desk.counters[number]
   Account {
-    set_aside: counter.set_aside_hits,
+    set_aside: desk.ledger.set_aside_hits[number],
     unjudged: desk.unjudged_hits(number),
     late: counter.late_hits,
     reported_until: counter.reported.parts.last()?.to,

@@ -40,7 +40,7 @@ test "a run that's judged again is what the model makes of the corrected times" 
 
   for number, account in view.accounts {
     own = hits.filter(hit => hit.1 == number).map(hit => hit.0)
-    expect view.desk.counters[number].live_hits == own.count(at => live.has(at))
+    expect view.desk.ledger.live_hits[number] == own.count(at => live.has(at))
     expect account.set_aside == own.count(at => at < until and not live.has(at))
     expect account.unjudged == own.count(at => at >= until)
     expect account.late == run.counters[number].late_hits
