@@ -8,7 +8,7 @@ import system
 import tasks
 import ./protocol { Refusal }
 import ./setups { Name }
-import ./stream { Stream }
+import ./stream { LongGap, Stream }
 import ./wording
 
 const retry_interval = 200ms
@@ -22,7 +22,6 @@ type Sender {
   retry_for: Duration,
   last_answer: Text = "ok",
   is_all_used: Bool = true,
-  has_long_gap: Bool = false,
 }
 
 // Returns false if some of the input wasn't used, or if it had a long gap and no `alive` line. It
@@ -41,8 +40,7 @@ pub fn send(folder: Path, counter: Name, max_gap: Duration, retry_for: Duration)
     sender.deliver(Batch { unanswered: Deque.of(reports) })
   }
 
-  // Without those lines, only the time when a slow counter was busiest is live.
-  sender.is_all_used and (input.has_alive_line or not sender.has_long_gap)
+  sender.is_all_used and not input.may_overstate_rate()
 }
 
 fn Sender.read_lines(
@@ -59,7 +57,7 @@ fn Sender.read_lines(
 
       // A time that was cut off would still read as a time.
       if not lines.line_with_ending().ends_with("\n") { fail input.lose_track() }
-      if input.read_line(lines.line()) is some(gap) { @note_gap(lines.number, gap) }
+      if input.read_line(lines.line()) is some(gap) { @log_gap(lines.number, gap) }
     } catch bad {
       @log("skipped line {lines.number}: {bad.reason}")
       @is_all_used = false
@@ -67,12 +65,11 @@ fn Sender.read_lines(
   }
 }
 
-fn Sender.note_gap(edit self, line_number: Int, nanos: Int) {
-  @has_long_gap = true
-  length = system.unquoted_line(wording.length(nanos))
+fn Sender.log_gap(self, line_number: Int, gap: LongGap) {
+  length = system.unquoted_line(wording.length(gap.nanos))
   advice: LogLine = "A counter that was listening needs `alive` lines or a larger --max-gap"
-  gap: LogLine = "line {line_number} is {length} later than the one before"
-  @log("{gap}, so that time counts as silent. {advice}")
+  found: LogLine = "line {line_number} is {length} later than the one before"
+  @log("{found}, so that time counts as silent. {advice}")
 }
 
 fn Sender.deliver(edit self, take batch: Batch) {

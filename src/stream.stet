@@ -12,12 +12,21 @@ pub table BadLine | reason: LogLine {
   out_of_order    | "the hit is earlier than the line before"
 }
 
+// A line's time is this much later than the one before, which is more than `max_gap`.
+pub data LongGap { nanos: Int }
+
+// A gap is measured twice. Whether its time is silent goes by `vouched_until`, since the next span
+// has to begin just where the last one ended. Whether it's logged goes by `last_time`, since the
+// log is about the times that the user can see on the lines. The two differ after:
+// - a hit, which vouches for its own nanosecond. A gap that's 1 ns too long is logged, yet is live.
+// - an unreadable line, which makes even a short gap silent. A long one is still logged.
 pub type Stream {
   max_gap: Duration,
-  until: Instant? = none,   // Where the last line left off, if the next can carry on from it.
-  latest: Instant? = none,  // The time on the last line that wasn't passed over.
+  vouched_until: Instant? = none,  // It's none if the next line can't carry on from there.
+  last_time: Instant? = none,      // The time on the last line that wasn't passed over.
   last_hit: Instant? = none,
-  pub readonly has_alive_line: Bool = false,
+  has_alive_line: Bool = false,
+  has_long_gap: Bool = false,
   pieces: List<Piece> = [],
 }
 
@@ -25,9 +34,9 @@ pub type Stream {
 // may have been unplugged, or its clock may have jumped.
 pub fn Stream.new(max_gap: Duration) -> Stream { Stream { max_gap } }
 
-// Returns how many nanoseconds later the line is than the one before, if that's over `max_gap`.
-pub fn Stream.read_line(edit self, line: [u8]) -> Int? {
-  previous = @latest
+// Returns the gap before the line, if it's one to log.
+pub fn Stream.read_line(edit self, line: [u8]) -> LongGap? {
+  previous = @last_time
   match line.words().list() {
     [] => {}
     [word, time] if word == "alive" => @note_alive(instants.parse(time) else fail @lose_track())
@@ -35,13 +44,19 @@ pub fn Stream.read_line(edit self, line: [u8]) -> Int? {
     else => fail @lose_track()
   }
 
-  gap = (try @latest) - (try previous)
-  if @is_too_long(gap) { gap } else { none }
+  nanos = (try @last_time) - (try previous)
+  if not @is_too_long(nanos) { return none }
+  @has_long_gap = true
+  LongGap { nanos }
 }
+
+// Without `alive` lines, a slow counter's quietest times are taken for silence, and left out of its
+// rate.
+pub fn Stream.may_overstate_rate(self) -> Bool { @has_long_gap and not @has_alive_line }
 
 // A line that can't be read may have been a hit, so the time around it isn't vouched for.
 pub fn Stream.lose_track(edit self) -> BadLine {
-  @until = none
+  @vouched_until = none
   :unreadable
 }
 
@@ -54,7 +69,7 @@ fn Stream.note_alive(edit self, at: Instant) {
   if at < from { return }
 
   if from < at { @add(Span { from, to: at }, []) }
-  (@until, @latest) = (at, at)
+  (@vouched_until, @last_time) = (at, at)
 }
 
 fn Stream.note_hit(edit self, at: Instant) {
@@ -64,11 +79,11 @@ fn Stream.note_hit(edit self, at: Instant) {
   if at < from { fail BadLine.out_of_order }
 
   @add(Span { from, to }, [at])
-  (@until, @latest, @last_hit) = (to, at, at)
+  (@vouched_until, @last_time, @last_hit) = (to, at, at)
 }
 
 fn Stream.start_of_span(self, at: Instant) -> Instant {
-  if @until is some(until) and not @is_too_long((at - until).abs()) { until } else { at }
+  if @vouched_until is some(until) and not @is_too_long((at - until).abs()) { until } else { at }
 }
 
 fn Stream.is_too_long(self, nanos: Int) -> Bool { nanos.ceil_div(1000) * 1us > @max_gap }

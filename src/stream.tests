@@ -46,7 +46,7 @@ test "one wild time doesn't spoil the lines after it" {
 fn gaps_in(lines: [Str]) -> List<(Int, Int)> {
   var stream = Stream.new(10s), gaps = List<(Int, Int)>()
   for index, line in lines {
-    if (stream.read_line(line) catch _ { none }) is some(gap) { gaps.push((index + 1, gap)) }
+    if (stream.read_line(line) catch _ { none }) is some(gap) { gaps.push((index + 1, gap.nanos)) }
   }
 
   gaps
