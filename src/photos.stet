@@ -30,7 +30,7 @@ pub fn read_album(folder: Path, camera_ahead: Duration) -> Album {
   var photos = List<Photo>(), left_out = LeftOut {}
   for entry in io.list(folder) {
     if is_hidden(entry.name) { continue }
-    stat = if entry.stat.kind is :link and is_photo(entry.name) {
+    stat = if entry.stat.kind is :link and is_picture(entry.name) {
       linked_file(folder, entry.name) catch e {
         left_out.bad_links.push(e)
         continue
@@ -40,7 +40,7 @@ pub fn read_album(folder: Path, camera_ahead: Duration) -> Album {
     }
 
     match stat.kind {
-      :file if is_photo(entry.name) => {
+      :file if is_picture(entry.name) => {
         photos.push(Photo { name: entry.name, taken: stat.modified.moment() - camera_ahead })
       }
       :folder => left_out.subfolders.push(entry.name)
@@ -60,19 +60,20 @@ type LeftOut {
 }
 
 fn LeftOut.log(self, folder: Path) {
-  names = @subfolders + @others
-  for index, name in names.first_items(most_named) {
-    path: Text = "{folder}/{name}"
-    if index < @subfolders.size {
-      Log.line("desk: left out {path}: subfolders aren't searched")
-    } else {
-      Log.line("desk: left out {path}: it isn't a picture")
-    }
+  subfolders = @subfolders.first_items(most_named)
+  others = @others.first_items(most_named - subfolders.size)
+  for name in subfolders {
+    log_left_out("{folder}/{name}", "subfolders aren't searched")
   }
 
+  for name in others { log_left_out("{folder}/{name}", "it isn't a picture") }
   for link in @bad_links { Log.line("desk: left out the link {link}") }
-  if names.size > most_named { Log.line("desk: left out {names.size - most_named} more") }
+
+  unnamed = @subfolders.size + @others.size - most_named
+  if unnamed > 0 { Log.line("desk: left out {unnamed} more") }
 }
+
+fn log_left_out(path: Text, reason: LogLine) { Log.line("desk: left out {path}: {reason}") }
 
 // Fails unless the link leads to a regular file.
 fn linked_file(folder: Path, name: Str) -> io.Stat {
@@ -87,9 +88,9 @@ fn linked_file(folder: Path, name: Str) -> io.Stat {
 
 fn is_hidden(name: Str) -> Bool { name.starts_with(".") }
 
-fn is_photo(name: Str) -> Bool {
+fn is_picture(name: Str) -> Bool {
   (_, some(extension)) = name.cut_last('.') else return false
-  not is_hidden(name) and extensions.words().has(extension.lower_ascii())
+  extensions.words().has(extension.lower_ascii())
 }
 
 // Of two that are equally near, it picks the later, since a track can only be seen after its ray.

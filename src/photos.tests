@@ -91,8 +91,8 @@ test "a camera's clock can be corrected" {
 
 // Reading their folder.
 
-expect is_photo("IMG_1.JPG") and is_photo("a.b.png")
-expect not is_photo("notes.txt") and not is_photo("jpg") and not is_photo("._IMG_1.JPG")
+expect is_picture("IMG_1.JPG") and is_picture("a.b.png")
+expect not is_picture("notes.txt") and not is_picture("jpg") and is_hidden("._IMG_1.JPG")
 
 fn not_a_picture(name: Str) -> Text { "desk: left out photos/{name}: it isn't a picture\n" }
 
