@@ -28,7 +28,7 @@ pub fn Journal.open(folder: Path, setup_if_new: Setup) -> Journal {
   var log = wal.open_blocking(folder, log_name, record => {
     invariant if replayed is some(desk) { desk.is_waiting() }
 
-    replay(edit replayed, record)
+    replay(edit replayed, record) is not none
   })
 
   if take replayed is some(desk) { return Journal { desk, log } }
@@ -68,25 +68,30 @@ pub fn Journal.commit(edit self, round: Round) -> List<Receipt> {
 }
 
 // Returns the run as it stands. A daemon may be adding to it meanwhile.
-pub fn read_run(folder: Path) -> Desk {
-  var replayed: Desk? = none
-  wal.read(folder, log_name, record => replay(edit replayed, record))
-  replayed else fail error.other("the run hasn't begun")
-}
+pub fn read_run(folder: Path) -> Desk { read_all(folder, keeps_reports: false).0 }
 
 // Does the same, and keeps the run's hits.
 pub fn read_recording(folder: Path) -> Recording {
-  var replayed: Desk? = none, reports = List<Report>()
-  wal.read(folder, log_name, record => {
-    invariant if replayed is some(desk) { reports == desk.received } else { reports.is_empty() }
+  (desk, reports) = read_all(folder, keeps_reports: true)
+  Recording.new(desk, reports)
+}
 
-    if not replay(edit replayed, record) { return false }
-    if bytes.try_decode<Record>(record) is some(:round(round)) { reports.append(round.reports) }
+// A long run's reports take a lot of memory, so they're only returned if they're asked for.
+fn read_all(folder: Path, keeps_reports: Bool) -> (Desk, List<Report>) {
+  claim if succeeds and keeps_reports { result.1 == result.0.received }
+
+  var replayed: Desk? = none, kept = List<Report>()
+  wal.read(folder, log_name, record => {
+    invariant if keeps_reports {
+      if replayed is some(desk) { kept == desk.received } else { kept.is_empty() }
+    }
+
+    reports = replay(edit replayed, record) else return false
+    if keeps_reports { kept.append(reports) }
     true
   })
 
-  desk = replayed else fail error.other("the run hasn't begun")
-  Recording.new(desk, reports)
+  (replayed else fail error.other("the run hasn't begun"), kept)
 }
 
 spec fn meet_deadline(reports: [Report], desk: Desk) -> Bool {
@@ -114,26 +119,26 @@ fn apply(edit desk: Desk, round: Round) -> List<Receipt> {
   receipts
 }
 
-// Returns false if the record doesn't belong here.
-fn replay(edit replayed: Desk?, saved: [u8]) -> Bool {
+// Returns the reports that the record gave the desk, or none if it doesn't belong here.
+fn replay(edit replayed: Desk?, saved: [u8]) -> List<Report>? {
   // No saved report is passed over.
-  claim if result and bytes.try_decode<Record>(saved) is some(:round(round)) {
+  claim if result is not none and bytes.try_decode<Record>(saved) is some(:round(round)) {
     old replayed is some(earlier)
       and replayed is some(desk)
       and desk.received == earlier.received + round.reports
   }
 
-  match bytes.try_decode<Record>(saved) else return false {
+  match try bytes.try_decode<Record>(saved) {
     :begin(setup) => {
-      if replayed is not none { return false }
+      if replayed is not none { return none }
       replayed = Desk.new(setup)
+      []
     }
     :round(round) => {
-      edit desk = replayed else return false
-      if round.reports.any(report => report.counter >= desk.counters.size) { return false }
+      edit desk = replayed else return none
+      if round.reports.any(report => report.counter >= desk.counters.size) { return none }
       _ = apply(edit desk, round)
+      round.reports
     }
   }
-
-  true
 }
