@@ -67,7 +67,6 @@ spec fn Lane.follows(self, before: Lane) -> Bool {
 }
 
 fn Lane.push(edit self, at: Instant) {
-  require at > (@waiting.last() else @last_used)
   proved require at > (@waiting.last() else @last_used)
   claim every other: Int { @holds(other) == ((old self).holds(other) or other == at) }
   claim @last_used == old @last_used

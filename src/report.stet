@@ -13,7 +13,7 @@ import ./wording
 
 pub data Gallery { album: Album, track_life: Duration, best_count: Size }
 
-pub fn text(view: View, gallery: Gallery?, local: Zone, cuts: [Stretch] = []) -> Text {
+pub fn text(view: View, gallery: Gallery?, local: Zone, cuts: [Stretch]) -> Text {
   desk = view.desk
   var sections: List<Text> = [summary(view, local), counter_table(view, local)]
   if not cuts.is_empty() { sections.push(stretch_table(cuts, local)) }

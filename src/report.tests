@@ -213,7 +213,7 @@ test "each hit that was taken is in one of Hits, Set aside and Not yet judged" (
       }
     }
 
-    printed = text(views.as_judged(desk), none, Zone.new_utc())
+    printed = text(views.as_judged(desk), none, Zone.new_utc(), [])
     var awaited = List<Text>()
     for number, label in ["top", "bottom", "side (optional)"] {
       cells = (row(printed, label) else panic("each counter has a row")).words()

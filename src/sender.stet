@@ -14,7 +14,9 @@ import ./wording
 const retry_interval = 200ms
 
 // The reports from one read of the input. `was_sent` says whether a desk may have seen them.
-type Batch { unanswered: Deque<Text>, was_sent: Bool = false }
+type Batch { reports: List<Text>, answered: Size = 0, was_sent: Bool = false }
+
+fn Batch.unanswered(self) -> [Text] { @reports[@answered..] }
 
 type Sender {
   counter: Name,
@@ -37,7 +39,7 @@ pub fn send(folder: Path, counter: Name, max_gap: Duration, retry_for: Duration)
 
     pieces = input.take_pieces()
     reports = pieces.map(piece => protocol.format_report(counter, piece.span, piece.hits))
-    sender.deliver(Batch { unanswered: Deque.of(reports) })
+    sender.deliver(Batch { reports })
   }
 
   sender.is_all_used and not input.may_overstate_rate()
@@ -74,7 +76,7 @@ fn Sender.log_gap(self, line_number: Int, gap: LongGap) {
 
 fn Sender.deliver(edit self, take batch: Batch) {
   var give_up_at: MonotonicTime? = none
-  while not batch.unanswered.is_empty() {
+  while not batch.unanswered().is_empty() {
     @exchange(edit batch) catch e {
       if e is UnknownCounter(_) { fail error.other("the desk has no counter of that name") }
       limit = give_up_at else {
@@ -92,22 +94,22 @@ fn Sender.deliver(edit self, take batch: Batch) {
 
 data UnknownCounter {}
 
-// Sends the reports, and removes each as it's answered. It makes a new connection each time, since
+// Sends the unanswered reports, and counts each answer. It makes a new connection each time, since
 // a failure on an old one wouldn't say whether the desk had stopped before this try or during it.
 fn Sender.exchange(edit self, edit batch: Batch) {
   connection = net.connect_at(@socket)
   is_resend = replace(edit batch.was_sent, true)
-  connection.add(batch.unanswered.map(report => report).join(""))
+  connection.add(batch.unanswered().join(""))
 
   var answers = LineReader.new(protocol.max_line_bytes)
-  while not batch.unanswered.is_empty() {
+  while not batch.unanswered().is_empty() {
     if not connection.next_line(edit answers) { fail error.other("it hung up") }
     answer = answers.line().utf8_lossy()
     if answer.ends_with(Refusal.unknown_counter.reason) { fail UnknownCounter {} }
 
     // The desk may have saved a report just before it stopped.
     @note_answer(if is_resend and answer == "repeated" { "ok" } else { answer })
-    batch.unanswered.pop_front()
+    batch.answered += 1
   }
 }
 

@@ -169,6 +169,6 @@ test "with no corrections and the run's own window, any run has its plain report
   var rng = random.new(seed)
   recording = histories.made_up(edit rng).recording
   view = judged_again(recording, recording.desk.setup.window, [0, 0, 0])
-  expect report.text(view, none, Zone.new_utc())
-    == report.text(as_judged(recording.desk), none, Zone.new_utc())
+  expect report.text(view, none, Zone.new_utc(), [])
+    == report.text(as_judged(recording.desk), none, Zone.new_utc(), [])
 }
