@@ -26,7 +26,7 @@ import ./views { View }
 type Command =
   | serve(run: cli.File, counters: Required, Serve)  // collect reports, and judge them
   | send(run: cli.File, counter: Name, Send)  // send a counter's hits from standard input
-  | report(run: cli.File, Judging, Report)  // list coincidences, rates and photographs
+  | report(run: cli.File, Judging, ReportOptions)  // list coincidences, rates and photographs
   | timing(run: cli.File, Judging)  // find how far each counter is ahead of the first
   | fake(counter: Name, Fake)  // print made-up hits, to pipe into send
 
@@ -68,7 +68,7 @@ Judging is cli.Cli {
   ahead as "--ahead NAME=DURATION"
 }
 
-data Report {
+data ReportOptions {
   stretch: WholeSeconds?,  // add a table of the rate in each stretch of this length
   photos: cli.File?,       // the folder that has the photographs
   // how far the photographs' times are ahead of the counters'
@@ -77,7 +77,7 @@ data Report {
   best: Size = 10,        // how many of the best photographs to list
 }
 
-Report is cli.Cli {
+ReportOptions is cli.Cli {
   stretch as "--every DURATION"
   photos as "--photos FOLDER"
   camera_ahead as "--camera-ahead DURATION"
@@ -175,7 +175,7 @@ fn judge_again(folder: Path, judging: Judging) -> (Recording, View) {
   (recording, view)
 }
 
-fn print_report(folder: Path, judging: Judging, options: Report) {
+fn print_report(folder: Path, judging: Judging, options: ReportOptions) {
   // The plain report has no need to keep the hits, or to judge them twice.
   view = if judging.window is none and judging.ahead.is_empty() {
     views.as_judged(read_from(folder, () => journal.read_run(folder)))

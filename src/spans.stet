@@ -1,4 +1,4 @@
-// Stretches of time, and sets of them, such as all the time that one counter has reported.
+// Spans of time, and sets of them, such as all the time that one counter has reported.
 part proofs/spans
 
 import ./instants { Instant, Step, all_time }

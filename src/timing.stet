@@ -57,7 +57,7 @@ fn count_pairs(firsts: [Int], others: [Int], measured: Spans, width: Window) -> 
       .sum(first => others.count(other => goes_in(other - first, row, width)))
   }
 
-  // No run is as long as the stretch that such rows cover.
+  // No run is as long as the time that such rows cover.
   if width > Int.max_value() / row_count {
     prove every first in firsts { not takes_part(first, measured, width) } by {
       prove not measured.covers(first - 20 * width - width / 2)
@@ -68,10 +68,10 @@ fn count_pairs(firsts: [Int], others: [Int], measured: Spans, width: Window) -> 
   }
 
   (low, high) = (lower_edge(-reach, width), lower_edge(reach + 1, width))
-  taking_part = firsts.filter(at => has_stretch(measured, at, low, high))
+  taking_part = firsts.filter(at => covers_around(measured, at, low, high))
   prove low == -((41 * width) / 2) and high == (41 * width + 1) / 2
   prove every first in firsts {
-    has_stretch(measured, first, low, high) == takes_part(first, measured, width)
+    covers_around(measured, first, low, high) == takes_part(first, measured, width)
   }
 
   prove taking_part == firsts.filter(first => takes_part(first, measured, width))
@@ -112,7 +112,7 @@ proof fn between_edges(firsts: [Int], others: [Int], row: Int, width: Int) {
 fn lower_edge(row: Int, width: Window) -> Int { row * width - width / 2 }
 
 // Whether the set has all the time from `at + low` until just before `at + high`.
-fn has_stretch(measured: Spans, at: Int, low: Int, high: Int) -> Bool {
+fn covers_around(measured: Spans, at: Int, low: Int, high: Int) -> Bool {
   proved require low < high
   claim result == every moment in at + low..at + high { measured.covers(moment) }
 

@@ -20,7 +20,7 @@ test "a half goes to the higher row, and a pair that's beyond the table is left 
     == [(-20, 1), (-1, 1), (0, 2), (1, 1), (20, 1)]
 }
 
-test "a hit takes part only if the whole stretch around it was measured" {
+test "a hit takes part only if all the time around it was measured" {
   (from, to, pairs) = each((795, 1205, 1), (796, 1205, 0), (795, 1204, 0))
   expect count_pairs([1000], [1000], spans_of(from, to), 10).count(0) == pairs
 }
