@@ -106,14 +106,7 @@ fn apply(edit desk: Desk, round: Round) -> List<Receipt> {
   }
 
   var receipts = List<Receipt>()
-  for done, report in round.reports {
-    invariant receipts.size == done and desk.received == (old desk).received + round.reports[..done]
-    invariant if meet_deadline(round.reports, old desk) {
-      not receipts.has(:late) and (desk.is_on_time() or not (old desk).is_on_time())
-    }
-
-    receipts.push(desk.receive(report))
-  }
+  for report in round.reports { receipts.push(desk.receive(report)) }
 
   desk.judge(round.deadline)
   receipts

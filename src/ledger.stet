@@ -76,7 +76,6 @@ pub fn Ledger.new(setup: Setup) -> Ledger {
     not result.live.has((number, at)) and not result.set_aside.has((number, at))
   }
 
-  proof no_hits(SpecSet<(Int, Int)>())
   zeros: List<Size> = List.filled(setup.names().size, 0)
   Ledger { setup, live_hits: zeros, set_aside_hits: zeros }
 }

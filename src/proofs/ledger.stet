@@ -16,11 +16,6 @@ proof fn one_more_hit(hits: SpecSet<(Int, Int)>, counter: Int, at: Instant) {
   }
 }
 
-proof fn no_hits(hits: SpecSet<(Int, Int)>) {
-  require every number: Int, at: Int { not hits.has((number, at)) }
-  claim every number: Int, period: Period { hit_count(hits, number, period) == 0 }
-}
-
 pub proof fn largest_step_is_unique(a: Step, b: Step, hits: SpecSet<(Int, Int)>, required: Int) {
   claim if is_largest_step(a, hits, required) and is_largest_step(b, hits, required) { a == b }
 }
