@@ -1,13 +1,20 @@
 # Cosmic Ray Coincidence Desk
 
-A daemon that merges delayed reports from the particle counters around a cloud chamber, and finds
-the moments when they fired together. It lists those coincidences, the photograph nearest to each,
-and how many matches chance alone would explain.
+This program helps a cloud chamber club find its best photographs. The club stacks particle counters
+around its chamber, since hits on several of them at once suggest that a cosmic ray went through.
+The desk is a daemon that collects the counters' hits, even if they arrive late or out of order, and
+finds the moments when the counters fired together. It lists those coincidences, the photograph
+nearest to each, and how many of them chance alone would explain.
+
+The next four sections are enough for a first session. The fine points follow them, and
+[what's proved](#whats-proved) and [what's only tested](#whats-only-tested) come last. In short, the
+merging, the choice of coincidences, and the hits and time that go into each rate are proved. The
+figure for chance, the reading of input and all the printed text are only tested.
 
 ## Try it
 
-Build it, and run it for half a minute with three made-up counters, one of which lags, and empty
-files for photographs:
+These commands build the program, and run it for half a minute with three made-up counters, one of
+which lags. Empty files stand in for the photographs.
 
     stet release -o out/desk
 
@@ -18,61 +25,110 @@ files for photographs:
     out/desk fake bottom --for 30s --lag 2s | out/desk send run bottom &
     mkdir -p photos
     for n in $(seq 11); do sleep 3; touch photos/$n.jpg; done
-    out/desk report run --photos photos
+    out/desk report run --photos photos --best 3
     kill %1
 
-`run` is a folder for one session's journal and socket. The same `serve` command carries on with it
-later, and `report` works whether or not the daemon is running. Each command has `--help`.
+`serve` starts the desk, `send` passes one counter's hits to it, and `report` prints **the report**
+on what it has found. `run` is a folder for one session's journal and socket. The same `serve`
+command carries on with that run later, and `report` works whether or not the desk is running. Each
+command has `--help`.
 
 A **coincidence** is a hit on every required counter (here top and bottom) within `--window`, which
-is 1 ms unless you set it. Optional counters join it if they fired too. The daemon prints each one
-once every counter has reported past it. It waits `--delay` for a counter that stalls, and then
-counts that counter as **silent** for the time that it missed.
+is 1 ms unless you set it. There's no "any two of three", but optional counters join it if they
+fired too. The desk **judges** a moment once it has heard from every counter about it, and prints
+each coincidence as it finds it. It waits `--delay` for a counter that stalls, and then counts that
+counter as **silent** for the time that it missed.
+
+## Reading the report
+
+One try gave this report, whose list is cut short here. Your times and counts will differ. Times are
+in the machine's time zone.
+
+    Began               2027-01-07 11:24:53 UTC
+    Judged until        2027-01-07 11:25:24 UTC
+    Live time           29.9 s
+    Silent time         1 s, left out of the rates
+    Window              1 ms
+    Coincidences        23, or 46.0 a minute
+    Expected by chance  6.26
+
+    Counter          Hits  Per second  Set aside  Late  Silent for  Reported until
+    top               296        9.87          0     0         1 s  2027-01-07 11:25:24
+    bottom            324        10.8          0     0         1 s  2027-01-07 11:25:24
+    side (optional)   311        10.4          0     0         1 s  2027-01-07 11:25:24
+
+    Best photographs  Taken            Counters
+    4.jpg             933 ms after #8  top+bottom+side
+    8.jpg             1 s after #18    top+bottom+side
+    9.jpg             1 s after #21    top+bottom+side
+
+    Silent from          For  Missing
+    2027-01-07 11:24:53  1 s  top, bottom
+
+     #  Coincidence at              Counters          Spread  Nearest photograph
+     1  2027-01-07 11:24:54.427969  top+bottom+side    80 µs  1.jpg, 2.8 s after
+     2  2027-01-07 11:24:55.020985  top+bottom+side  10.4 µs  1.jpg, 2.2 s after
+     3  2027-01-07 11:24:56.504544  top+bottom       54.9 µs  1.jpg, 807 ms after
+    …
+
+A club can conclude three things from it.
+
+- **The counters are seeing rays.** There were 23 coincidences, and chance explains about 6, so
+  about 17 were rays. Luck moves a count by about its square root, which is 2.5 for chance here, so
+  a count of 8 or 10 would have shown nothing. The desk can't tell which ones were the rays.
+- **4.jpg is the photograph to look at first.** It was taken less than a second after all three
+  counters fired, so a track may still be visible in it.
+- **The counters kept up.** No hit was late or set aside. The only silence is the second before they
+  were started, and the rates leave it out.
 
 ## Real counters
 
-Pipe a program that reads the counter into `send`. It prints the time of each hit, in seconds since
-1970, in order. About once a second it also prints `alive` and the time, so that a quiet counter
-isn't taken for a silent one:
+Pipe a program that reads the counter into `send`, in place of `fake`. That program has to print the
+time of each hit, in seconds since 1970 by the desk's clock, and in order. About once a second it
+should also print `alive` and the time, so that a quiet counter isn't taken for a silent one:
 
     alive 1799216919
     1799216919.402113
     alive 1799216920
 
 If a line is more than `--max-gap` later than the one before, which is 10 s unless you set it, the
-time between them is silent, and `send` logs the line's number and the gap. **So a slow counter with
-no `alive` lines has a rate that reads too high,** since its quietest times are left out. If the
-input had such a gap and no `alive` line at all, `send` exits with 1.
+time between them is silent, and `send` logs the line's number and the gap. If the input had such a
+gap and no `alive` line at all, `send` exits with 1.
 
-The counters have to use the desk's clock. Coarse times make more matches by chance, and the report
-allows for that if all the required counters round to the same power of ten, such as whole
-milliseconds. **It doesn't recognize other kinds of coarseness,** such as steps of 4 ms, or counters
-that round differently from each other. Those can make noise look like rays, unless their steps are
-much finer than the window.
+A photograph's time is its file's modification time, and EXIF isn't read. So copy the photographs
+with `cp -p`, and correct the camera's clock with `--camera-ahead`.
 
-To load recordings made earlier, begin the run just before them, as in
-`--since 2027-01-05T15:00:00Z`, with a `--delay` that's long enough to send them all. The desk waits
-that long at the first moment that a recording lacks, and the report shows the hits from there on as
-not yet judged. So once they're all sent, stop the desk, and run it again for a few seconds with
-`--delay 1s`.
+If there are no more coincidences than chance explains, one counter may be stamping its hits late.
+[`timing`](#timing-and-judging-again) finds that.
 
-A reader can also write to the Unix socket `run/socket` itself. Each line, `NAME FROM TO HIT...`,
-says that a counter was listening from FROM until just before TO, and lists all its hits in that
-time. The lines, and the hits in a line, may come in any order:
+## What can mislead you
 
-    top 1799216919 1799216920 1799216919.402113
+These can make a rate wrong:
 
-Once a line is on the disk, it's answered:
+- **A slow counter with no `alive` lines has a rate that reads too high,** since its quietest times
+  are left out as silent.
+- **A counter that's dead for less than `--max-gap` makes a false dip.** That time stays live, and
+  nothing is logged. Putting the clock forward by a few seconds does the same. A shorter `--max-gap`
+  catches shorter failures.
+- **One time that's a few seconds too late makes a false dip too.** `send` skips the hits that
+  follow, until they've caught up with that time. It logs them and exits with 1, but their time
+  stays live, and the report shows nothing as silent, late or set aside.
 
-| Answer | Meaning |
-|-|-|
-| `ok` | It was used |
-| `late` | Some of its time had been judged without it. The rest was used |
-| `repeated` | Some of its time had been reported before. The rest was used |
-| `early` | A hit, or all of its time, is before the run began. The rest was used |
-| `error: …` | It wasn't used, for that reason |
+These can make noise look like rays:
 
-## The report
+- **Only one kind of coarse time is allowed for.** Coarse times make more matches by chance. The
+  report allows for that if all the required counters round to the same power of ten, such as whole
+  milliseconds, and each has at least 20 hits in live time. It doesn't recognize steps such as 4 ms,
+  or counters that round differently from each other. Those are only safe if their steps are much
+  finer than the window.
+- **Bursts of noise that are shorter than a minute aren't allowed for.** The figure for chance only
+  follows changes from one minute to the next.
+- **Noise that drifts can exceed the figure for chance by up to a tenth.** The sum of the minutes is
+  only shown once it's a tenth higher than the figure for steady rates, and higher by at least 1. A
+  day of pure noise that drifted between 6 and 14 hits a second on both counters gave 18,175
+  coincidences against 16,958 by chance, with no mark.
+
+## The report in detail
 
 - **Live time** is when all the required counters were heard. Every rate is measured over it alone.
 - **Set aside** counts hits while a required counter was silent. **Late** counts those that arrived
@@ -92,16 +148,11 @@ Once a line is on the disk, it's answered:
 - **Unsteady rates** allows for noise that comes and goes. Chance is also worked out for each minute
   from "Began", from that minute's own hits and live time, with the run's window and time step. If
   those add up to more than the figure for steady rates, both by a tenth and by 1, their sum is
-  shown in its place. It's marked "or fewer" if any minute's figure would be. **Changes within a
-  minute aren't allowed for,** so shorter bursts of noise can still look like rays. **Nor is a sum
-  that's less than a tenth higher shown,** so noise alone can exceed the figure by up to a tenth. A
-  day of pure noise that drifted between 6 and 14 hits a second on both counters gave 18,175
-  coincidences against 16,958 by chance, with no mark.
+  shown in its place. It's marked "or fewer" if any minute's figure would be.
 - **Best photographs** were taken within `--track-life` after a coincidence. Those with more
-  counters come first, and then those taken sooner. A photograph's time is its file's modification
-  time, so copy with `cp -p`, and correct the camera's clock with `--camera-ahead`. A symbolic link
-  to a regular file counts, with the link's name and that file's time. One that leads to nothing
-  that can be examined, or to something else, is left out and named on standard error.
+  counters come first, and then those taken sooner. A symbolic link to a regular file counts, with
+  the link's name and that file's time. One that leads to nothing that can be examined, or to
+  something else, is left out and named on standard error.
 - **The rest of that folder** is named there too, unless it's hidden: subfolders, which aren't
   searched, and then whatever isn't a picture, each in order of name. After ten, it says how many
   more there are. Bad links are all named, apart from those ten.
@@ -127,7 +178,7 @@ nothing else:
   If there are no stretches, there's no table.
 - **A minute** is measured over the stretch's live time, like every rate, so neither a short stretch
   nor a silent counter looks like a dip. It's `-` if there was no live time. "For" is the whole
-  length, silent time included.
+  length, silent time included, so a partly silent row reads higher than its count suggests.
 - **With `--window` or `--ahead`,** the table is for the run as it's judged again. A coincidence is
   only listed once all of its window has been judged, so a window of seconds or more can make the
   end of the table read low.
@@ -139,7 +190,7 @@ have more than 10,000 rows, `report` exits with 2 and says why.
 
 A counter whose cable or clock stamps its hits a little late misses its coincidences. `timing` finds
 that, and `report` can then judge the run again. Neither changes the run, and both work whether or
-not the daemon is running:
+not the desk is running:
 
     $ out/desk timing run
     Ahead of top  bottom
@@ -180,44 +231,71 @@ They exit with 2 and say why if a value is malformed, too large or off the step,
 unknown or named twice. That day of three counters takes them about three seconds and up to 350 MB
 of memory, whatever the window.
 
+## Loading recordings
+
+To load recordings made earlier, begin the run just before them, as in
+`--since 2027-01-05T15:00:00Z`, with a `--delay` that's long enough to send them all. The desk waits
+that long at the first moment that a recording lacks, and the report shows the hits from there on as
+not yet judged. So once they're all sent, stop the desk, and run it again for a few seconds with
+`--delay 1s`.
+
+## Writing your own reader
+
+A **reader** passes a counter's hits to the desk, as `send` does. It writes **messages** to the Unix
+socket `run/socket`. (SPEC.md, the code and the logs call those reports.) Each message is a line,
+`NAME FROM TO HIT...`, which says that a counter was listening from FROM until just before TO, and
+lists all its hits in that time. The messages, and the hits in one, may come in any order:
+
+    top 1799216919 1799216920 1799216919.402113
+
+Once a message is on the disk, the desk answers it:
+
+| Answer | Meaning |
+|-|-|
+| `ok` | It was used |
+| `late` | Some of its time had been judged without it. The rest was used |
+| `repeated` | Some of its time had been reported before. The rest was used |
+| `early` | A hit, or all of its time, is before the run began. The rest was used |
+| `error: …` | It wasn't used, for that reason |
+
 ## What's proved
 
-Here a **report** is one line that a reader sends to the desk. Its hits are **taken** unless they're
+The compiler proves the following for every input. A message's hits are **taken** unless they're
 late, before the run began, or in time that was reported before. The **deadline** is the moment up
-to which the desk has given up waiting for reports.
+to which the desk has given up waiting for messages.
 
-The proofs start once a report has been read from its line, and stop at the numbers and lists that
+The proofs start once a message has been read from its line, and stop at the numbers and lists that
 get printed. They don't rule out a crash. src/promises.stet has the main ones, and src/rule.stet has
 the rule for a coincidence.
 
 **Order of arrival**
-- Two desks with the same setup, the same reports and the same last deadline have the same
+- Two desks with the same setup, the same messages and the same last deadline have the same
   coincidences, counts and heard time. That holds in any order, with any repeats, and whenever they
-  judged on the way. It needs that no report was late, and that no counter contradicts itself.
+  judged on the way. It needs that no message was late, and that no counter contradicts itself.
 
-**Answers to a report**
-- It's `late` just when some of the report's time in the run goes unheard. That never happens to a
-  report that arrives before the desk has given up waiting for its time.
+**Answers to a message**
+- The answer is `late` just when some of the message's time in the run goes unheard. That never
+  happens to a message that arrives before the desk has given up waiting for its time.
 - It's `ok` only if every hit was taken, and none of its time in the run had been reported before.
-- It's `repeated` or `early` only for the reason under "Real counters".
+- It's `repeated` or `early` only for the reason under "Writing your own reader".
 
 **Coincidences**
-- They're just the ones that this rule gives for the hits in live time, in order of time. The
-  earliest unused hit opens a window, and each counter puts in its first unused hit in that window.
-  If a required counter has none, the opening hit is dropped.
+- The coincidences are just the ones that this rule gives for the hits in live time, in order of
+  time. The earliest unused hit opens a window, which includes its end, and each counter puts in its
+  first unused hit in that window. If a required counter has none, the opening hit is dropped.
 - Each of their hits is one that its counter reported, in live time. No hit is in two.
 - Each has a hit on every required counter, and no two of its hits are more than the window apart.
 - None is missed once its whole window has been judged. A hit in live time is then only left over
   if some required counter has no left-over hit in live time in the window that it opens.
 - One that opens within a window of "Judged until" isn't listed or counted yet, though its judged
   hits and its time are already in the rates.
-- Neither a report nor further judging changes one that has been found.
+- Neither a message nor further judging changes one that has been found.
 
 **The delay and the journal**
 - A moment is judged only once every counter has reported it, or the deadline has passed it. The
-  running daemon only moves the deadline to a time that's at least `--delay` behind its clock.
-- The daemon uses and answers a report only after the journal has saved it. What's saved reads back
-  unchanged, and none of its reports is skipped. That a save outlasts a power cut is left to Stet's
+  running desk only moves the deadline to a time that's at least `--delay` behind its clock.
+- The desk uses and answers a message only after the journal has saved it. What's saved reads back
+  unchanged, and none of its messages is skipped. That a save outlasts a power cut is left to Stet's
   server/wal, and only tested here.
 
 **Rates**
@@ -235,17 +313,18 @@ the rule for a coincidence.
   minute's.
 
 **Stretches,** given their length, whether or not the run is judged again
-- They follow each other from "Began" to the earlier of "Judged until" and the latest "Reported
-  until", and only the last is cut short. They're refused just when there would be more than 10,000.
+- The stretches follow each other from "Began" to the earlier of "Judged until" and the latest
+  "Reported until", and only the last is cut short. They're refused just when there would be more
+  than 10,000.
 - Every coincidence has its first hit in exactly one stretch, and each stretch counts just those
   whose first hits it has.
 - A stretch's rate is worked out from that count, and from the length of just its live time.
 
 **Judging again**
 - "Judged until" moves back by the largest positive correction, but not past the start.
-- From "Began" until then, it uses just the heard time and the hits that the desk had judged, each
-  corrected. So what's proved above about coincidences, live time and rates holds for the corrected
-  times and the new window.
+- From "Began" until then, judging again uses just the heard time and the hits that the desk had
+  judged, each corrected. So what's proved above about coincidences, live time and rates holds for
+  the corrected times and the new window.
 - A counter's hits in live time, those set aside and those not yet judged still add up to the hits
   that were taken from it. The last are just the ones that are corrected to "Judged until" or later.
 - A correction that's accepted goes to the counter that was found by its name, and the others get
@@ -266,37 +345,41 @@ the rule for a coincidence.
 
 ## What's only tested
 
-- That the counters, the window and the other options are the ones on the command line. Only
-  `--delay` is proved to be.
-- Finding a counter by its name, in a report or in `--ahead`.
-- Reading `--ahead`, which options are refused, and the step that only shows after a correction.
-- That judging again with no change gives the plain report, and that looking leaves the journal as
-  it was.
-- Reading `--every`, which durations are refused, and that it only adds its table to the report.
-- That "Reported until" is where a counter's last report ends. It's only proved to be past all the
-  time when that counter was heard.
-- Choosing the hits and the time that `timing` compares, the median, whether a peak is clear, and
-  the suggestion. From a wide window, tests follow its advice all the way to the report.
-- The division that makes a rate, and the count of late hits.
-- The figure for chance. It's compared with up to six hours of noise on two and three counters just
-  short of the "or fewer" mark, and with shorter runs beyond it. With a time step, it's compared
-  with up to ten hours of rounded noise, and with the exact average for two to ten counters and
-  windows of up to five steps. Adding up the minutes, and when their sum is shown, are tried on
-  noise whose rates are drawn afresh each minute.
-- Adding up the counters' hits that aren't yet judged, and naming the counters that they wait for.
-- That deadlines do come, and that the delay only runs while the desk is listening.
-- Reading lines, all of `send` and `fake`, and that each answer goes to the line that it's for.
-- Finding photographs and their times, turning a coincidence's time into microseconds to compare
-  with them, following links, naming what's left out, cutting the list to `--best`, and all the text
-  that's printed.
-- That a reopened run is the same as one that never stopped, and that answered reports outlast
-  kills, power cuts and a failing disk, in simulation. test/run.sh also freezes and kills the real
-  daemon, test/load.sh gives it a day's hits, and test/output.sh leaves its output unread.
+Tests cover the following, and no proof does.
 
-Tests also compare the coincidences, from shuffled and repeated reports, the best photographs, runs
+- **The options are only tested** to be the ones on the command line, apart from `--delay`, which is
+  proved to be. So are finding a counter by its name, reading `--ahead` and `--every`, which values
+  are refused, and the time step that only shows after a correction.
+- **Input is only tested.** That covers reading lines, all of `send` and `fake`, and that each
+  answer goes to the message that it's for.
+- **The passing of time is only tested.** Tests show that deadlines do come, and that the delay only
+  runs while the desk is listening.
+- **The figure for chance is only tested.** It's compared with up to six hours of noise on two and
+  three counters just short of the "or fewer" mark, and with shorter runs beyond it. With a time
+  step, it's compared with up to ten hours of rounded noise, and with the exact average for two to
+  ten counters and windows of up to five steps. Adding up the minutes, and when their sum is shown,
+  are tried on noise whose rates are drawn afresh each minute.
+- **All the printed text is only tested,** and so are some of its figures. Those are the division
+  that makes a rate, the count of late hits, and the total and the names in "Not yet judged".
+  "Reported until" is tested to be where a counter's last message ends, and only proved to be past
+  all the time when that counter was heard.
+- **That looking changes nothing is only tested.** Judging again with no change gives the plain
+  report, `--every` only adds its table, and the journal stays as it was.
+- **The advice of `timing` is only tested.** That covers choosing the hits and the time to compare,
+  the median, whether a peak is clear, and the suggestion. From a wide window, tests follow the
+  advice all the way to the report.
+- **Finding the photographs is only tested.** That covers their times, following links, naming
+  what's left out, turning a coincidence's time into microseconds to compare with them, and cutting
+  the list to `--best`.
+- **Recovery is only tested.** In simulation, a reopened run is the same as one that never stopped,
+  and answered messages outlast kills, power cuts and a failing disk. test/run.sh also freezes and
+  kills the real desk, test/load.sh gives it a day's hits, and test/output.sh leaves its output
+  unread. Nobody has tried a real power cut, or a disk that's really full.
+
+Tests also compare the coincidences, from shuffled and repeated messages, the best photographs, runs
 that are judged again, the stretches and the table of `timing` with plain models.
 
 ## What's checked as it runs
 
-- A report's span isn't empty and holds all of its hits, and its counter is one of the run's,
-  whether it comes from the socket or the journal.
+Each message is checked as it's read, whether from the socket or the journal. Its time mustn't be
+empty and has to hold all of its hits, and its counter has to be one of the run's.
