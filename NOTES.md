@@ -1,5 +1,8 @@
 # Notes
 
+As in README.md, a message is a line that a reader sends to the desk, and the report is what
+`report` prints. The code calls a message a `Report`.
+
 ## What must always hold
 1. No hit is counted in two coincidences.
 2. Every coincidence has a hit on each required counter, and all its hits are within the window.
@@ -7,7 +10,7 @@
 4. If every counter reports within the allowed delay, the order of arrival doesn't change the
    result, unless a counter contradicts itself.
 5. Time when a required counter was silent is in no rate, and is shown separately.
-6. A report that the desk has answered is never lost, and a listed coincidence never changes.
+6. A message that the desk has answered is never lost, and a listed coincidence never changes.
 7. No photograph is nearer to a coincidence than the one that's listed with it.
 8. Coarse times alone don't make steady noise look like rays, within the limit that README.md gives.
 9. A run that an earlier version saved still opens, with the same coincidences.
@@ -25,74 +28,85 @@
 17. A made-up counter's lag or stall within the delay never changes the result.
 
 ## Other rules
-- A coincidence needs every required counter. There's no "any two of three".
-- The earliest unused hit opens a window, which includes its end, and each counter puts in its first
-  unused hit. If a required counter has none, only the opening hit is dropped.
-- The same time given twice for one counter is one hit.
-- If two reports of one counter overlap, the first to arrive stands for that time, even if they
-  contradict each other. The reader is told `repeated`, unless `late` or `early` applies too. So
-  each counter needs a single reader.
-- The delay only runs while the desk is listening. After a start, every counter gets a whole delay,
-  and a freeze of the desk uses up 0.2 s of it at most. Deadlines move on about once a second.
-- Time when the desk was off is silent, unless readers fill it in within that first delay.
+
+### Messages
+- The same time given twice for one counter is one hit. If two messages of one counter overlap, the
+  first to arrive stands for that time, even if they contradict each other. The reader is told
+  `repeated`, unless `late` or `early` applies too. So each counter needs a single reader.
+- A message is refused if it ends more than the delay ahead of the desk's clock, if it's over 1 MiB,
+  or if its line has no ending. The desk takes 256 connections at once.
+- Messages that are far out of order are slow in bulk. Shuffled, a day of one-second messages takes
+  2 s to load and to report on, and a week of them from three counters takes up to three minutes.
+
+### `serve`
+- A run's counters, window and start can't change. Its delay can. It has to begin between 1970 and
+  2255.
+- A folder that `serve` creates is private to its user. Whoever can open the socket is trusted.
+- The delay only runs while the desk is listening, and deadlines move on about once a second. A
+  freeze of the desk uses up 0.2 s of it at most. After a start, every counter gets a whole delay,
+  and the time when the desk was off is silent unless readers fill it in within that.
 - What's still being waited for at a stop is judged by the next `serve`. Until then the report only
   counts its hits, and shows nothing as provisional.
-- A run's counters, window and start can't change. Its delay can. `report` and `timing` may look at
-  it with another window.
-- A report is refused if it ends more than the delay ahead of the desk's clock, if its line is over
-  1 MiB, or if its line has no ending. The desk takes 256 connections at once.
 - If the clock is put back, nothing new is used until it has passed the judged time again. So a
-  clock that's a day ahead for longer than the delay makes the next day's reports late. After a
-  badly wrong clock, begin a new run.
-- If the journal can't be written, `serve` exits with 1 and answers nothing that it hasn't saved.
-  A signal stops it with 0, or with 101 if a paused terminal has taken only part of a line.
+  clock that's a day ahead for longer than the delay makes the next day's messages late, and
+  `report` can't bring them back. `send` logs that once, and the desk's own log doesn't show it.
+  After a badly wrong clock, begin a new run.
+- SIGINT, SIGTERM or SIGHUP stops the desk with 0, or with 101 if a paused terminal has taken only
+  part of a line.
 - The desk doesn't wait for its output to be read. Coincidences are kept until it is, or until 5 s
-  after a signal. If the output is closed or fails, the desk logs that and carries on. It does wait
-  for its log, on standard error.
-- A `report` that runs while the daemon is writing may show a round that a power cut then loses.
-- A folder that `serve` creates is private to its user. Whoever can open the socket is trusted.
+  after a signal. If the output is closed or fails, the desk logs that and carries on.
+- The desk does wait for its log, on standard error. So an unread pipe that has the log too, as
+  under `2>&1 | less`, stops it from answering. A signal can then take 10 s, and may kill it.
+
+### The journal
+- If the journal can't be written, `serve` exits with 1 and answers nothing that it hasn't saved.
+- A `report` that runs while the desk is writing may show messages that a power cut then loses.
+- A journal that has been cut short, even within a record, reads as a run that stopped earlier.
+  `serve` logs that, but `report` gives no warning and exits with 0. Damage elsewhere is refused.
+
+### `send` and `fake`
 - `send` vouches for the time between two lines, unless they're more than `--max-gap` apart or a
-  line between them can't be read. It skips and logs a hit that's up to `--max-gap` earlier than the
-  line before, and that hit's time stays live. It starts afresh from one that's earlier still.
-- In measuring a gap to log, `send` passes over a line that's blank, unreadable or a repeat, or up
-  to `--max-gap` earlier than the one before. A gap after a hit that's just 1 ns too long is logged
+  line between them can't be read. It passes over a line that's blank, unreadable or a repeat, or up
+  to `--max-gap` earlier than the one before, and measures the gap to log without it. It starts
+  afresh from a line that's earlier still. A gap after a hit that's just 1 ns too long is logged
   though it stays live, since the hit vouches for its own nanosecond.
 - `send` also exits with 1 if any of its input wasn't used, or it couldn't reach the desk for
-  `--retry-for`. But if a desk took a report and stopped without answering, `send` takes `repeated`
-  for that report to mean that it was saved.
+  `--retry-for`. But if a desk took a message and stopped without answering, `send` takes `repeated`
+  for that message to mean that it was saved.
 - `send` waits for a frozen desk's answer without limit. It reads no input while it waits for a
   desk, so a counter's pipe fills after about 3,000 hits.
 - `fake` prints `alive` for every 0.2 s of its own time, even as it catches up. A moment is thus
   reported up to `--lag` plus `--stall` plus 0.2 s after it, and that's what has to be within the
   delay.
-- Lines that are far out of order are slow in bulk. Shuffled, a day of one-second lines takes 2 s to
-  load and to report on, and a week takes two minutes.
-- A journal that has been cut short reads as a run that stopped earlier.
-- A photograph's time is its modification time. EXIF isn't read.
-- A photograph's name has a picture's extension, and isn't hidden. For a link that's the link's own
-  name, and it may lead anywhere on the machine. Nothing that's left out changes the exit code.
-- The pictures' extensions, in either case, are jpg, jpeg, png, gif, bmp, webp, heic, heif, avif,
-  tif, tiff, pgm, ppm, dng, cr2, cr3, nef, arw, raf, orf, pef and rw2.
-- Only a link with a picture's name is followed, or can be a bad link. Any other is named like a
-  file that isn't a picture, even if it leads to a folder. Names are in the order of their bytes,
-  and bad links come after the ten.
+
+### Photographs
+- A photograph's name isn't hidden, and has a picture's extension, in either case: jpg, jpeg, png,
+  gif, bmp, webp, heic, heif, avif, tif, tiff, pgm, ppm, dng, cr2, cr3, nef, arw, raf, orf, pef or
+  rw2.
+- A link is only followed, or can only be a bad link, if its own name is a photograph's. It may lead
+  anywhere on the machine. Any other is named like a file that isn't a picture, even if it leads to
+  a folder.
+- What's left out is named in the order of its names' bytes, with bad links after the ten. None of
+  it changes the exit code.
 - Of two photographs that are equally near, the later is listed.
-- Times are shown in the machine's time zone.
-- An optional counter's correction moves "Judged until" back, as a required one's does.
-- "Reported until" is corrected too, even to before "Began".
-- What a counter reported from before the run began wasn't taken, so no correction brings it in.
-- The time step that widens the rows of `timing` is the one that `report` shows with the same
-  options, corrections included.
-- The stretch that those rows cover runs from 20.5 widths before a hit until just before 20.5 widths
-  after it.
-- Corrections, windows, rows and peaks are shown rounded toward zero, like other lengths of time.
-  Only the suggestion is exact, and it's given even if it's a value that `--ahead` would refuse.
-- So that "Look closer" can be pasted, its correction is rounded to the nearest multiple of any time
-  step that its window would hold the counter to. That window is rounded down to a nanosecond.
-- The minutes for chance begin as stretches of `--every 1m` do. One with only a scrap of live time
-  can get their sum marked "or fewer", since a single hit there is a high rate.
+
+### Stretches and minutes
 - A stretch begins a whole number of lengths after the exact time when the run began, which may be
-  partway through the second that's shown. A change of the local clock doesn't move it.
-- A stretch's row doesn't show its silent time. Only the table of silences does.
+  partway through the second that's shown. A change of the local clock doesn't move it. The minutes
+  for chance begin as stretches of `--every 1m` do.
 - The latest "Reported until", which may end the last stretch, is that of any counter, optional ones
   included. If it's no later than "Began", there are no stretches.
+- A minute with only a scrap of live time can get the sum of the minutes marked "or fewer", since a
+  single hit there is a high rate.
+
+### Corrections and `timing`
+- An optional counter's correction moves "Judged until" back, as a required one's does. "Reported
+  until" is corrected too, even to before "Began". What a counter reported from before the run began
+  wasn't taken, so no correction brings it in.
+- The rows of `timing` cover the time from 20.5 widths before a hit until just before 20.5 widths
+  after it. The time step that widens them is the one that `report` shows with the same options,
+  corrections included.
+- Corrections, windows, rows and peaks are shown rounded toward zero, like other lengths of time.
+  Only the suggestion is exact, and it's given even if it's a value that `--ahead` would refuse. But
+  so that "Look closer" can be pasted, its window is rounded down to a nanosecond, and its
+  correction to the nearest multiple of any time step that that window would hold the counter to.
